@@ -1,0 +1,22 @@
+# Notes
+
+## Open questions
+- **How long should a preview last?** The text creeps every tick and leaves at the rim, so no preview
+  can stay true forever, even if nobody writes. Here a preview books a place for its line a few ticks
+  ahead, and the line goes exactly there. If the writer is too late, or another line went in first,
+  nothing is carved and they get a fresh preview.
+- **Who is an author?** The spec has no accounts, so an author is a name. One person who takes two
+  names counts as two authors.
+- **Should the wall outlast the server?** The spec doesn't ask, so a restart begins with a blank stone
+  and an empty poem.
+- **Are letters beyond ASCII needed?** A line that has any is refused, and never altered to fit.
+
+## Rules that must always hold
+1. My letters keep their order. None is changed, dropped or mixed with another line's, and they leave
+   only at the rim.
+2. Every harvested word is in the host's list, and really lay on one spoke, read from hub to rim.
+3. Every harvested word used letters from at least two authors.
+4. No such word is missed, or harvested twice.
+5. The words that my preview showed are exactly the words that my line makes, unless someone else
+   adds text first.
+6. Looking, spinning and previewing change nothing for anyone else.
