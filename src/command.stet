@@ -1,0 +1,28 @@
+// Parses one line from a player.
+import ./refusal { Refusal }
+import ./verse { Author }
+
+pub type Command = join(Author) | help | quit
+
+pub const help: List<Text> = [
+  "join NAME      choose the name that you write under",
+  "quit           leave",
+]
+
+pub fn parse(line: [u8]) -> Command {
+  // Control characters could redraw another player's terminal.
+  if not line.all(byte => byte is ' '..='~' | '\t') { fail Refusal.not_ascii }
+
+  text = line.utf8_lossy().words().list().join(" ")
+  (verb, argument) = text.cut(' ')
+  match (verb.lower_ascii()[..], argument) {
+    ("join", name) => :join(verse.parse_author(name else ""))
+    ("help", none) => :help
+    ("quit", none) => :quit
+    else => fail Refusal.unknown_command
+  }
+}
+
+expect parse("  JOIN \t Ann ") == :join("ann")
+expect parse(each("dance", "quit now")) fails :unknown_command
+expect parse(each("join \u{1b}[2J", "join zoë", "join a\rb")) fails :not_ascii

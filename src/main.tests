@@ -1,0 +1,79 @@
+// These tests run the real main on a simulated network and clock, so a wait takes no time and a
+// race can be repeated.
+import tasks
+import server/scenarios { checkpoint, close, send_sigterm, wait, write_bytes, write_bytes_until }
+
+fn with_server(scenario: fn()) {
+  scenarios.run(main, settings: ["--listen", "127.0.0.1:8090"], scenario)
+}
+
+fn is_whole_reply(text: Str) -> Bool {
+  last = text.lines().last() else return false
+  text.ends_with("\n") and (last.starts_with("ok: ") or last.starts_with("no: "))
+}
+
+// Sends one command on the named connection, and returns its reply.
+fn ask(connection: Str, line: Str) -> Text {
+  reply = write_bytes_until(
+    connection,
+    "{line}\n",
+    5s,
+    reply => is_whole_reply(reply.bytes().utf8_lossy()),
+  )
+  reply.bytes().utf8_lossy()
+}
+
+// A blank line gets no reply, so this reads just the greeting.
+fn connect(connection: Str) { expect ask(connection, "").contains("Spiral Inscription") }
+
+fn join(name: Str) {
+  connect(name)
+  expect ask(name, "join {name}") == "ok: welcome, {name}\n"
+}
+
+// ## Connections
+
+test "a name belongs to one connection until it leaves" with scenarios {
+  with_server(() => {
+    join("ann")
+    expect ask("ann", "join bo") == "no: you have already joined\n"
+
+    connect("other")
+    expect ask("other", "join ANN") == "no: someone here has that name\n"
+    close("ann")
+    wait(1s)
+    expect ask("other", "join ANN") == "ok: welcome, ann\n"
+  })
+}
+
+test "of those who ask for a name at once, one gets it" with scenarios {
+  with_server(() => {
+    for i in 0..3 { connect("client-{i}") }
+    replies = simulate(only: [], () => tasks.map_index(3, i => ask("client-{i}", "join ann")))
+    expect replies.count(reply => reply == "ok: welcome, ann\n") == 1
+  })
+}
+
+test "a mistake leaves the connection open, and quit closes it" with scenarios {
+  with_server(() => {
+    connect("a")
+    expect ask("a", "dance") == "no: that isn't a command, so try `help`\n"
+    expect ask("a", "x".repeat(5000)) == "no: that is far too long to be a command\n"
+    expect ask("a", "help\r").contains("  join NAME")
+
+    reply = write_bytes("a", "quit\nhelp\n", 1s)
+    expect reply.bytes() == "ok: farewell\n"
+    expect reply.is_closed()
+  })
+}
+
+test "a shutdown says goodbye, and doesn't wait for an idle player" with scenarios {
+  with_server(() => {
+    join("ann")
+    since = checkpoint()
+    send_sigterm()
+    expect since.exit_codes() == [0]
+    expect checkpoint().at - since.at < 1000
+    expect write_bytes("ann", "", 1s).bytes() == "* the wall is closing\n"
+  })
+}

@@ -1,0 +1,10 @@
+// The reasons for refusing a command, as a player is told them.
+
+pub table Refusal | message: Str {
+  unknown_command | "that isn't a command, so try `help`"
+  too_long        | "that is far too long to be a command"
+  not_ascii       | "the stone takes only plain ASCII letters, digits and punctuation"
+  bad_name        | "a name is 1 to 16 letters or digits"
+  name_taken      | "someone here has that name"
+  already_joined  | "you have already joined"
+}

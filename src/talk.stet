@@ -1,0 +1,78 @@
+// Handles one connection: it reads each line, runs its command, and sends the reply.
+import net
+import shared_state
+import tasks
+import server/listener
+import ./command { Command }
+import ./refusal { Refusal }
+import ./verse { Author }
+import ./wall { Shared }
+
+const max_line_size = 1024
+
+pub const options: listener.Options = listener.Options {
+  idle_timeout: forever,  // A poet may think for hours. TCP keepalive drops a dead connection.
+  read_timeout: 10m,
+  shutdown_timeout: 4s,
+  files_per_connection: 0,
+  limits: tasks.Limits { cpu: :per_slice(10s), memory: 16 << 20 },
+}
+
+// However the connection ends, its Writer is dropped, and that frees the name.
+unique type Writer { name: Author } cleanup leave(name)
+
+fn leave(name: Author) { shared_state.change(Shared, (wall, _) => wall.leave(name)) }
+
+// What belongs to one connection, and nobody else sees.
+type Session { writer: Writer? = none, has_quit: Bool = false }
+
+pub fn handle_connection(edit connection: listener.Connection) {
+  var session = Session {}
+  connection.send(ok("this is the Spiral Inscription, so `join NAME` or ask for `help`"))
+  while not session.has_quit {
+    connection.mark_idle()
+    line = connection.read_line(max_line_size) catch :too_long {
+      connection.skip_line()
+      connection.send(no(:too_long))
+      continue
+    }
+
+    if line.trim().is_empty() { continue }
+    reply = session.run(command.parse(line)) catch refusal { no(refusal) }
+    connection.send(reply)
+  }
+}
+
+// A reply's body is indented, so that nothing a player writes can pass for its last line.
+fn ok(summary: Str, body: [Text] = []) -> Text { "{indented(body)}ok: {summary}\n" }
+
+fn no(refusal: Refusal) -> Text { "no: {refusal.message}\n" }
+
+fn indented(body: [Text]) -> Text { body.map(line => "  {line}\n").join("") }
+
+fn Session.run(edit self, request: Command) -> Text {
+  match request {
+    :join(name) => @join(name)
+    :help => ok("those are the commands", command.help)
+    :quit => {
+      @has_quit = true
+      ok("farewell")
+    }
+  }
+}
+
+fn Session.join(edit self, name: Author) -> Text {
+  if @writer is not none { fail Refusal.already_joined }
+  shared_state.change(Shared, (wall, _) => wall.join(name))
+  @writer = Writer { name }
+  ok("welcome, {name}")
+}
+
+// The listener calls this whenever a connection ends, unless handle_connection returned normally.
+pub fn send_goodbye(socket: net.Conn, reason: listener.EndReason) {
+  match reason {
+    :full => _ = Net.write(socket, "no: the wall is too crowded, so try later\n")
+    :draining => _ = Net.write(socket, "* the wall is closing\n")
+    :idle | :too_long | :stopped(_) | :closed | :aborted => {}
+  }
+}

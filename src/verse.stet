@@ -1,0 +1,13 @@
+// What writers bring to the stone.
+import ./refusal { Refusal }
+
+// A writer's name. It's in lower case, so that Ann and ann are one author.
+pub type Author = Text where 1 <= it.size <= 16
+
+pub fn parse_author(name: Str) -> Author {
+  if not name.bytes.all(byte => byte.is_letter() or byte.is_digit()) { fail Refusal.bad_name }
+  Author.of(name.lower_ascii()) else fail Refusal.bad_name
+}
+
+expect parse_author("Ann2") == "ann2"
+expect parse_author(each("", "ann bo", "ann,bo", "a".repeat(17))) fails :bad_name
