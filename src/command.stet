@@ -1,11 +1,14 @@
 // Parses one line from a player.
 import ./refusal { Refusal }
-import ./verse { Author }
+import ./verse { Author, Line }
 
-pub type Command = join(Author) | help | quit
+pub type Command = join(Author) | write(Line) | verses | spokes | help | quit
 
 pub const help: List<Text> = [
   "join NAME      choose the name that you write under",
+  "write LINE     carve a line at the hub, which pushes the older letters outward",
+  "verses         read the lines that are still on the stone",
+  "spokes         read each spoke from hub to rim",
   "quit           leave",
 ]
 
@@ -17,6 +20,9 @@ pub fn parse(line: [u8]) -> Command {
   (verb, argument) = text.cut(' ')
   match (verb.lower_ascii()[..], argument) {
     ("join", name) => :join(verse.parse_author(name else ""))
+    ("write", some(words)) => :write(verse.parse_line(words))
+    ("verses", none) => :verses
+    ("spokes", none) => :spokes
     ("help", none) => :help
     ("quit", none) => :quit
     else => fail Refusal.unknown_command
@@ -24,5 +30,6 @@ pub fn parse(line: [u8]) -> Command {
 }
 
 expect parse("  JOIN \t Ann ") == :join("ann")
+expect parse("write  the   Moon ") == :write("the moon")
 expect parse(each("dance", "quit now")) fails :unknown_command
 expect parse(each("join \u{1b}[2J", "join zoë", "join a\rb")) fails :not_ascii

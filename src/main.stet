@@ -1,9 +1,10 @@
-// spiral --listen HOST:PORT
+// spiral --listen HOST:PORT [--tick 3s]
 //
 // A poetry wall on a turning disk. README.md describes the game and its commands.
 
 import cli
 import net
+import shared_state
 import tasks
 import server/listener
 import ./talk
@@ -11,11 +12,18 @@ import ./wall { Shared }
 
 data Options is cli.Cli {
   listen: net.Address,  // where players connect
+  tick: Duration = 3s,  // how often the text creeps outward
+}
+
+fn keep_ticking(interval: Duration) {
+  while tasks.sleep(interval) is :woke { shared_state.change(Shared, (wall, _) => wall.tick()) }
 }
 
 // The exit code is 2 for a bad option, and 1 for any other failure.
 fn main() {
-  Options { listen: address } = cli.read<Options>("spiral")
+  Options { listen: address, tick } = cli.read<Options>("spiral")
+  if tick <= 0s { fail cli.invalid("spiral", "--tick has to be more than 0s") }
+
   with Shared = wall.new() {
     has_listened = listener.serve(
       address.host,
@@ -24,6 +32,7 @@ fn main() {
       port => Console.line("listening on {address.line_with_port(port)}"),
       connection => talk.handle_connection(edit connection),
       talk.send_goodbye,
+      background: () => keep_ticking(tick),
     )
     if not has_listened { tasks.quit(1) }
   }

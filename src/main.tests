@@ -3,8 +3,9 @@
 import tasks
 import server/scenarios { checkpoint, close, send_sigterm, wait, write_bytes, write_bytes_until }
 
+// The ticks are a minute apart, so the text only creeps when a test waits for it.
 fn with_server(scenario: fn()) {
-  scenarios.run(main, settings: ["--listen", "127.0.0.1:8090"], scenario)
+  scenarios.run(main, settings: ["--listen", "127.0.0.1:8090", "--tick", "1m"], scenario)
 }
 
 fn is_whole_reply(text: Str) -> Bool {
@@ -75,5 +76,38 @@ test "a shutdown says goodbye, and doesn't wait for an idle player" with scenari
     expect since.exit_codes() == [0]
     expect checkpoint().at - since.at < 1000
     expect write_bytes("ann", "", 1s).bytes() == "* the wall is closing\n"
+  })
+}
+
+// ## Writing
+
+test "a line goes in at the hub, and each tick moves it outward" with scenarios {
+  with_server(() => {
+    join("ann")
+    expect ask("ann", "write Moth") == "ok: step 6, carved \"moth\"\n"
+    expect ask("ann", "spokes").starts_with("   1  h......  ann\n   2  t......  ann\n")
+
+    wait(1m)
+    expect ask("ann", "spokes").starts_with("   1  .......\n   2  h......  ann\n")
+    expect ask("ann", "verses") == "  ann: moth\nok: step 7, the lines on the stone, oldest first\n"
+  })
+}
+
+test "anyone may read, but a writer needs a name" with scenarios {
+  with_server(() => {
+    connect("a")
+    expect ask("a", "write moth") == "no: `join NAME` first\n"
+    expect ask("a", "verses") == "ok: step 0, the lines on the stone, oldest first\n"
+  })
+}
+
+test "lines that are written at once aren't mixed" with scenarios {
+  with_server(() => {
+    names = ["ann", "bo", "cy"]
+    for name in names { join(name) }
+    _ = simulate(only: [], () => tasks.map(names, name => ask(name, "write {name} was here")))
+
+    expect ask("ann", "verses").lines().sorted()[..3]
+      == ["  ann: ann was here", "  bo: bo was here", "  cy: cy was here"]
   })
 }

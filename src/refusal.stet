@@ -7,4 +7,6 @@ pub table Refusal | message: Str {
   bad_name        | "a name is 1 to 16 letters or digits"
   name_taken      | "someone here has that name"
   already_joined  | "you have already joined"
+  not_joined      | "`join NAME` first"
+  bad_line        | "a line is 1 to 60 characters"
 }

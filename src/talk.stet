@@ -5,8 +5,9 @@ import tasks
 import server/listener
 import ./command { Command }
 import ./refusal { Refusal }
-import ./verse { Author }
-import ./wall { Shared }
+import ./verse { Author, Line, Verse }
+import ./view
+import ./wall { Shared, Wall }
 
 const max_line_size = 1024
 
@@ -53,6 +54,9 @@ fn indented(body: [Text]) -> Text { body.map(line => "  {line}\n").join("") }
 fn Session.run(edit self, request: Command) -> Text {
   match request {
     :join(name) => @join(name)
+    :write(line) => @write(line)
+    :verses => show("the lines on the stone, oldest first", wall => view.verses(wall.stone))
+    :spokes => show("the spokes, from hub to rim", wall => view.spokes(wall.stone))
     :help => ok("those are the commands", command.help)
     :quit => {
       @has_quit = true
@@ -66,6 +70,24 @@ fn Session.join(edit self, name: Author) -> Text {
   shared_state.change(Shared, (wall, _) => wall.join(name))
   @writer = Writer { name }
   ok("welcome, {name}")
+}
+
+fn Session.sign(self, line: Line) -> Verse {
+  Verse { author: @writer?.name else fail Refusal.not_joined, line }
+}
+
+fn Session.write(self, line: Line) -> Text {
+  verse = @sign(line)
+  step = shared_state.change(Shared, (wall, _) => {
+    wall.write(verse)
+    wall.stone.steps
+  })
+
+  ok("step {step}, carved \"{line}\"")
+}
+
+fn show(title: Str, draw: pure fn(Wall) -> List<Text>) -> Text {
+  shared_state.read(Shared, wall => ok("step {wall.stone.steps}, {title}", draw(wall)))
 }
 
 // The listener calls this whenever a connection ends, unless handle_connection returned normally.

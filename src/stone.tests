@@ -1,0 +1,27 @@
+test "each turn holds more than the last, and the spokes divide it evenly" {
+  var first_slot = 0
+  for turn in 0..turn_count {
+    size = [12, 24, 36, 48, 60, 72, 84][turn]
+    expect turn_size(turn) == size
+    for spoke in 0..spoke_count {
+      expect slot_at(spoke, turn) == first_slot + size * spoke / 12
+    }
+
+    first_slot += size
+  }
+
+  expect first_slot == slot_count
+}
+
+test "a letter passes through every slot, and leaves at the rim" {
+  letter = Letter { glyph: 'a', author: "ann" }
+  var stone = Stone.new()
+  stone.feed(letter)
+  for slot in 0..slot_count {
+    expect stone.slots[slot] == letter
+    expect stone.slots.count(other => other is not none) == 1
+    stone.feed(none)
+  }
+
+  expect stone.slots.all(slot => slot is none)
+}

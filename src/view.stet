@@ -1,0 +1,44 @@
+// Turns what's on the wall into lines of text.
+import ./stone { Letter, Spoke, Stone }
+
+// Players count spokes from 1.
+fn spoke_label(spoke: Spoke) -> Text { "{spoke + 1}" }
+
+// Each name once, in the order of the letters.
+fn author_names(letters: [Letter]) -> Text {
+  Set.of(letters.map(letter => letter.author)).keys().join(", ")
+}
+
+fn read_spoke(disk: Stone, spoke: Spoke) -> Text {
+  var glyphs = "", letters = List<Letter>()
+  for turn in 0..stone.turn_count {
+    crossing = disk.at(spoke, turn)
+    glyphs.push_char(Char(crossing?.glyph else '.'))
+    if crossing is some(letter) { letters.push(letter) }
+  }
+
+  "{spoke_label(spoke).pad_start(2)}  {glyphs}  {author_names(letters)}".trim_end()
+}
+
+pub fn spokes(disk: Stone) -> List<Text> {
+  List.filled_by(stone.spoke_count, spoke => read_spoke(disk, spoke))
+}
+
+// Reads the groove from the rim inward, which is the order that it was written in.
+pub fn verses(disk: Stone) -> List<Text> {
+  var lines = List<Text>(), blanks = stone.line_gap
+  for slot in reverse disk.slots {
+    letter = slot else {
+      blanks += 1
+      continue
+    }
+
+    if blanks >= stone.line_gap { lines.push("{letter.author}:") }
+    edit line = lines[lines.size - 1]
+    if blanks > 0 { line.add(" ") }
+    line.push_char(Char(letter.glyph))
+    blanks = 0
+  }
+
+  lines
+}
