@@ -1,17 +1,20 @@
-// spiral --listen HOST:PORT [--tick 3s]
+// spiral --listen HOST:PORT --words FILE [--tick 3s]
 //
 // A poetry wall on a turning disk. README.md describes the game and its commands.
 
 import cli
+import io
 import net
 import shared_state
 import tasks
 import server/listener
+import ./dictionary
 import ./talk
 import ./wall { Shared }
 
 data Options is cli.Cli {
   listen: net.Address,  // where players connect
+  words: cli.File,      // the words to look for, one on each line
   tick: Duration = 3s,  // how often the text creeps outward
 }
 
@@ -21,10 +24,17 @@ fn keep_ticking(interval: Duration) {
 
 // The exit code is 2 for a bad option, and 1 for any other failure.
 fn main() {
-  Options { listen: address, tick } = cli.read<Options>("spiral")
+  Options { listen: address, words, tick } = cli.read<Options>("spiral")
   if tick <= 0s { fail cli.invalid("spiral", "--tick has to be more than 0s") }
 
-  with Shared = wall.new() {
+  list = dictionary.parse(io.read(words.path()))
+  if list.words.is_empty() {
+    fail cli.invalid("spiral", "--words has no word of 2 to 7 letters")
+  }
+
+  Log.line("looking for {list.words.size} words")
+
+  with Shared = wall.new(list) {
     has_listened = listener.serve(
       address.host,
       address.port,

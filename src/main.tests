@@ -5,7 +5,12 @@ import server/scenarios { checkpoint, close, send_sigterm, wait, write_bytes, wr
 
 // The ticks are a minute apart, so the text only creeps when a test waits for it.
 fn with_server(scenario: fn()) {
-  scenarios.run(main, settings: ["--listen", "127.0.0.1:8090", "--tick", "1m"], scenario)
+  scenarios.run(
+    main,
+    settings: ["--listen", "127.0.0.1:8090", "--words", "words.txt", "--tick", "1m"],
+    files: [("words.txt", "ox\nfox\n")],
+    scenario,
+  )
 }
 
 fn is_whole_reply(text: Str) -> Bool {
@@ -109,5 +114,31 @@ test "lines that are written at once aren't mixed" with scenarios {
 
     expect ask("ann", "verses").lines().sorted()[..3]
       == ["  ann: ann was here", "  bo: bo was here", "  cy: cy was here"]
+  })
+}
+
+// ## Harvesting
+
+// The last o goes in 12 steps after the x, which is one turn at the first spoke.
+test "a push harvests a word that two authors share" with scenarios {
+  with_server(() => {
+    join("ann")
+    join("bo")
+    _ = ask("ann", "write box")
+    expect ask("bo", "write hello echo")
+      == "  ox       step 17, spoke 1, by bo, ann\nok: step 17, carved \"hello echo\"\n"
+  })
+}
+
+test "an author can't make a word alone, even by coming back" with scenarios {
+  with_server(() => {
+    join("ann")
+    _ = ask("ann", "write box")
+    close("ann")
+    wait(1s)
+
+    connect("again")
+    _ = ask("again", "join Ann")
+    expect ask("again", "write hello echo") == "ok: step 17, carved \"hello echo\"\n"
   })
 }

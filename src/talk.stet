@@ -78,12 +78,10 @@ fn Session.sign(self, line: Line) -> Verse {
 
 fn Session.write(self, line: Line) -> Text {
   verse = @sign(line)
-  step = shared_state.change(Shared, (wall, _) => {
-    wall.write(verse)
-    wall.stone.steps
+  shared_state.change(Shared, (wall, _) => {
+    words = wall.write(verse)
+    ok("step {wall.stone.steps}, carved \"{line}\"", words.map(view.word))
   })
-
-  ok("step {step}, carved \"{line}\"")
 }
 
 fn show(title: Str, draw: pure fn(Wall) -> List<Text>) -> Text {

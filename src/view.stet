@@ -1,4 +1,5 @@
 // Turns what's on the wall into lines of text.
+import ./harvest { Word }
 import ./stone { Letter, Spoke, Stone }
 
 // Players count spokes from 1.
@@ -7,6 +8,11 @@ fn spoke_label(spoke: Spoke) -> Text { "{spoke + 1}" }
 // Each name once, in the order of the letters.
 fn author_names(letters: [Letter]) -> Text {
   Set.of(letters.map(letter => letter.author)).keys().join(", ")
+}
+
+pub fn word(found: Word) -> Text {
+  place = "step {found.step}, spoke {spoke_label(found.spoke)}"
+  "{found.text().pad_end(stone.turn_count)}  {place}, by {author_names(found.letters)}"
 }
 
 fn read_spoke(disk: Stone, spoke: Spoke) -> Text {

@@ -2,6 +2,7 @@
 //
 // It runs in an empty folder, with the program's path in PROGRAM and a free port in PORT.
 import exec
+import io
 import net
 import settings
 import unix
@@ -29,7 +30,8 @@ fn ask(client: net.Conn, line: Str) -> Text {
 fn main() {
   program = Env.get("PROGRAM") else panic("PROGRAM isn't set")
   port = settings.port("PORT") else panic("PORT isn't set")
-  command = exec.any_program(program, ["--listen", "127.0.0.1:{port}"])
+  io.save("words.txt", "ox\n")
+  command = exec.any_program(program, ["--listen", "127.0.0.1:{port}", "--words", "words.txt"])
   :started(server) = exec.start(command, exec.Start { output: :pipe, error: :inherit })
     else panic("the server didn't start")
   if Exec.stream(server, :output)?.next() is none { panic("the server didn't start") }
