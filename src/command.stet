@@ -2,15 +2,18 @@
 import ./refusal { Refusal }
 import ./verse { Author, Line }
 
-pub type Command = join(Author) | write(Line) | verses | spokes | help | quit
+pub type Command = join(Author) | write(Line) | verses | spokes | poem(from: Int?) | help | quit
 
 pub const help: List<Text> = [
   "join NAME      choose the name that you write under",
   "write LINE     carve a line at the hub, which pushes the older letters outward",
   "verses         read the lines that are still on the stone",
   "spokes         read each spoke from hub to rim",
+  "poem [N]       read the latest of the harvested poem, or from stanza N",
   "quit           leave",
 ]
+
+fn parse_number(text: Str) -> Int { text.to_int() else fail Refusal.bad_number }
 
 pub fn parse(line: [u8]) -> Command {
   // Control characters could redraw another player's terminal.
@@ -23,6 +26,8 @@ pub fn parse(line: [u8]) -> Command {
     ("write", some(words)) => :write(verse.parse_line(words))
     ("verses", none) => :verses
     ("spokes", none) => :spokes
+    ("poem", none) => :poem(none)
+    ("poem", some(number)) => :poem(parse_number(number))
     ("help", none) => :help
     ("quit", none) => :quit
     else => fail Refusal.unknown_command
@@ -31,5 +36,6 @@ pub fn parse(line: [u8]) -> Command {
 
 expect parse("  JOIN \t Ann ") == :join("ann")
 expect parse("write  the   Moon ") == :write("the moon")
+expect parse(each("poem one", "poem 99999999999999999999")) fails :bad_number
 expect parse(each("dance", "quit now")) fails :unknown_command
 expect parse(each("join \u{1b}[2J", "join zoë", "join a\rb")) fails :not_ascii

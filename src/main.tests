@@ -142,3 +142,23 @@ test "an author can't make a word alone, even by coming back" with scenarios {
     expect ask("again", "write hello echo") == "ok: step 17, carved \"hello echo\"\n"
   })
 }
+
+test "the poem gathers words from pushes and from ticks, once each" with scenarios {
+  with_server(() => {
+    join("ann")
+    join("bo")
+    expect ask("ann", "poem") == "ok: the poem has 0 words in 0 stanzas\n"
+    expect ask("ann", "poem 1") == "no: the poem has no such stanza\n"
+
+    _ = ask("ann", "write box")
+    _ = ask("bo", "write hello echo")
+    expect ask("ann", "poem") == "  (1)\n    ox\nok: the poem has 1 word in 1 stanza\n"
+
+    // This o is 13 steps from the x, so they meet on the second spoke, a tick later.
+    _ = ask("ann", "write box")
+    _ = ask("bo", "write hello, echo")
+    expect ask("ann", "poem").contains("    ox\n")
+    wait(1m)
+    expect ask("ann", "poem").contains("    ox ox\n")
+  })
+}

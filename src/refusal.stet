@@ -9,4 +9,6 @@ pub table Refusal | message: Str {
   already_joined  | "you have already joined"
   not_joined      | "`join NAME` first"
   bad_line        | "a line is 1 to 60 characters"
+  bad_number      | "that needs a whole number"
+  no_such_stanza  | "the poem has no such stanza"
 }

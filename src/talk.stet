@@ -57,6 +57,7 @@ fn Session.run(edit self, request: Command) -> Text {
     :write(line) => @write(line)
     :verses => show("the lines on the stone, oldest first", wall => view.verses(wall.stone))
     :spokes => show("the spokes, from hub to rim", wall => view.spokes(wall.stone))
+    :poem(from) => read_poem(from)
     :help => ok("those are the commands", command.help)
     :quit => {
       @has_quit = true
@@ -86,6 +87,14 @@ fn Session.write(self, line: Line) -> Text {
 
 fn show(title: Str, draw: pure fn(Wall) -> List<Text>) -> Text {
   shared_state.read(Shared, wall => ok("step {wall.stone.steps}, {title}", draw(wall)))
+}
+
+fn read_poem(from: Int?) -> Text {
+  shared_state.read(Shared, wall => {
+    words = wall.poem.word_count().with_noun("word", "words")
+    stanzas = wall.poem.stanza_count().with_noun("stanza", "stanzas")
+    ok("the poem has {words} in {stanzas}", wall.poem.page(from))
+  })
 }
 
 // The listener calls this whenever a connection ends, unless handle_connection returned normally.
