@@ -2,11 +2,22 @@
 import ./refusal { Refusal }
 import ./verse { Author, Line }
 
-pub type Command = join(Author) | write(Line) | verses | spokes | poem(from: Int?) | help | quit
+pub type Command =
+  | join(Author)
+  | write(Line)
+  | look
+  | spin(spokes: Int)
+  | verses
+  | spokes
+  | poem(from: Int?)
+  | help
+  | quit
 
 pub const help: List<Text> = [
   "join NAME      choose the name that you write under",
   "write LINE     carve a line at the hub, which pushes the older letters outward",
+  "look           see the disk, with the letters that are on spokes in capitals",
+  "spin [N]       turn your view clockwise by N spokes, or by one",
   "verses         read the lines that are still on the stone",
   "spokes         read each spoke from hub to rim",
   "poem [N]       read the latest of the harvested poem, or from stanza N",
@@ -24,6 +35,8 @@ pub fn parse(line: [u8]) -> Command {
   match (verb.lower_ascii()[..], argument) {
     ("join", name) => :join(verse.parse_author(name else ""))
     ("write", some(words)) => :write(verse.parse_line(words))
+    ("look", none) => :look
+    ("spin", number) => :spin(parse_number(number else "1"))
     ("verses", none) => :verses
     ("spokes", none) => :spokes
     ("poem", none) => :poem(none)

@@ -162,3 +162,21 @@ test "the poem gathers words from pushes and from ticks, once each" with scenari
     expect ask("ann", "poem").contains("    ox ox\n")
   })
 }
+
+// ## Looking
+
+test "a spin turns only that player's view" with scenarios {
+  with_server(() => {
+    join("ann")
+    connect("bo")
+    _ = ask("ann", "write the moon is a slow wheel")
+    upright = ask("bo", "look")
+    expect upright.ends_with("ok: step 26, spoke 1 is at the top\n")
+
+    expect ask("ann", "spin").ends_with("spoke 2 is at the top\n")
+    expect ask("ann", "spin -3").ends_with("spoke 11 is at the top\n")
+    expect ask("bo", "look") == upright
+    expect ask("ann", "spin {Int.max_value()}").ends_with("spoke 6 is at the top\n")
+    expect ask("ann", "spin 7") == upright
+  })
+}

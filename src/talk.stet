@@ -4,7 +4,9 @@ import shared_state
 import tasks
 import server/listener
 import ./command { Command }
+import ./picture
 import ./refusal { Refusal }
+import ./stone { Spoke, spoke_count }
 import ./verse { Author, Line, Verse }
 import ./view
 import ./wall { Shared, Wall }
@@ -25,7 +27,11 @@ unique type Writer { name: Author } cleanup leave(name)
 fn leave(name: Author) { shared_state.change(Shared, (wall, _) => wall.leave(name)) }
 
 // What belongs to one connection, and nobody else sees.
-type Session { writer: Writer? = none, has_quit: Bool = false }
+type Session {
+  writer: Writer? = none,
+  top: Spoke = 0,  // the spoke that points up in this player's view
+  has_quit: Bool = false,
+}
 
 pub fn handle_connection(edit connection: listener.Connection) {
   var session = Session {}
@@ -55,6 +61,11 @@ fn Session.run(edit self, request: Command) -> Text {
   match request {
     :join(name) => @join(name)
     :write(line) => @write(line)
+    :look => @look()
+    :spin(spokes) => {
+      @top = (@top + spokes.floor_mod(spoke_count)) % spoke_count
+      @look()
+    }
     :verses => show("the lines on the stone, oldest first", wall => view.verses(wall.stone))
     :spokes => show("the spokes, from hub to rim", wall => view.spokes(wall.stone))
     :poem(from) => read_poem(from)
@@ -83,6 +94,10 @@ fn Session.write(self, line: Line) -> Text {
     words = wall.write(verse)
     ok("step {wall.stone.steps}, carved \"{line}\"", words.map(view.word))
   })
+}
+
+fn Session.look(self) -> Text {
+  show("spoke {view.spoke_label(@top)} is at the top", wall => picture.draw(wall.stone, @top))
 }
 
 fn show(title: Str, draw: pure fn(Wall) -> List<Text>) -> Text {

@@ -3,7 +3,7 @@ import ./harvest { Word }
 import ./stone { Letter, Spoke, Stone }
 
 // Players count spokes from 1.
-fn spoke_label(spoke: Spoke) -> Text { "{spoke + 1}" }
+pub fn spoke_label(spoke: Spoke) -> Text { "{spoke + 1}" }
 
 // Each name once, in the order of the letters.
 fn author_names(letters: [Letter]) -> Text {
