@@ -18,5 +18,10 @@
 3. Every harvested word used letters from at least two authors.
 4. No such word is missed, or harvested twice.
 5. The words that my preview showed are exactly the words that my line makes, unless someone else
-   adds text first.
+   adds text first. A word is made by the line that gave it its newest letter.
 6. Looking, spinning and previewing change nothing for anyone else.
+
+## Other rules
+- A line's preview is also out of date once its own writer has carved another line.
+- A connection remembers its previews of the last 250 different lines. Any other line is carved as one
+  that was never previewed.

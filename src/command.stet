@@ -4,7 +4,8 @@ import ./verse { Author, Line }
 
 pub type Command =
   | join(Author)
-  | write(Line)
+  | preview(Line)
+  | write(Line?)
   | look
   | spin(spokes: Int)
   | verses
@@ -15,7 +16,8 @@ pub type Command =
 
 pub const help: List<Text> = [
   "join NAME      choose the name that you write under",
-  "write LINE     carve a line at the hub, which pushes the older letters outward",
+  "preview LINE   see the words that a line would make",
+  "write [LINE]   carve a line at the hub, or the one that you just previewed",
   "look           see the disk, with the letters that are on spokes in capitals",
   "spin [N]       turn your view clockwise by N spokes, or by one",
   "verses         read the lines that are still on the stone",
@@ -34,7 +36,9 @@ pub fn parse(line: [u8]) -> Command {
   (verb, argument) = text.cut(' ')
   match (verb.lower_ascii()[..], argument) {
     ("join", name) => :join(verse.parse_author(name else ""))
+    ("preview", words) => :preview(verse.parse_line(words else ""))
     ("write", some(words)) => :write(verse.parse_line(words))
+    ("write", none) => :write(none)
     ("look", none) => :look
     ("spin", number) => :spin(parse_number(number else "1"))
     ("verses", none) => :verses

@@ -180,3 +180,78 @@ test "a spin turns only that player's view" with scenarios {
     expect ask("ann", "spin 7") == upright
   })
 }
+
+// ## Previews
+
+// bo's line is booked for 12 steps after the x, so its two o's are 13 and 14 from it.
+fn preview_an_ox() {
+  join("ann")
+  join("bo")
+  _ = ask("ann", "write box")
+  expect ask("bo", "preview oo")
+    == "  ox       step 19, spoke 2, by bo, ann\n  ox       step 21, spoke 3, by bo, ann\n"
+      + "ok: it would make 2 words if you `write` within 12 ticks\n"
+}
+
+test "a preview comes true, however many of its ticks the writer takes" with scenarios {
+  with_server(() => {
+    preview_an_ox()
+    wait(1m * each(0, 1, 12))
+    expect ask("bo", each("write", "write OO"))
+      == "  ox       step 19, spoke 2, by bo, ann\nok: step 19, carved \"oo\"\n"
+
+    // A later line brings the second word sooner, and can't spoil it.
+    expect ask("ann", "write hush")
+      == "ok: step 25, carved \"hush\", which also pushed 1 word from older lines into the poem\n"
+    expect ask("bo", "poem").contains("    ox ox\n")
+    expect ask("bo", "write") == "no: give a line, or `preview` one first\n"
+  })
+}
+
+test "previews change nothing, and the writer may go back to an earlier one" with scenarios {
+  with_server(() => {
+    preview_an_ox()
+    before = ask("ann", "look")
+    wait(1s)
+    _ = ask("bo", "preview another thought")
+    _ = ask("ann", "preview of foxes")
+    expect ask("ann", "look") == before
+    expect ask("ann", "poem") == "ok: the poem has 0 words in 0 stanzas\n"
+
+    wait(1m)
+    _ = ask("bo", "preview and a third")
+    expect ask("bo", "write oo").starts_with("  ox       step 19, spoke 2")
+  })
+}
+
+test "a line whose preview is out of date gets a new one, and isn't carved" with scenarios {
+  with_server(() => {
+    preview_an_ox()
+    match each("too late", "ann", "bo") {
+      "too late" => wait(13m)
+      writer => _ = ask(writer, "write a")
+    }
+
+    fresh = ask("bo", "write oo").lines().map(line => "{line}")
+    expect fresh[2].starts_with("no: the stone has moved on since your preview")
+    expect not ask("bo", "verses").contains("oo")
+
+    expect ask("bo", "write").contains("carved \"oo\"")
+    _ = ask("ann", "write {"-".repeat(60)}")
+    expect ask("bo", "poem").contains("    ox ox\n")
+  })
+}
+
+test "of those who preview together and then write at once, one gets the place" with scenarios {
+  with_server(() => {
+    names = ["ann", "bo", "cy"]
+    for name in names {
+      join(name)
+      _ = ask(name, "preview mine")
+    }
+
+    replies = simulate(only: [], () => tasks.map(names, name => ask(name, "write")))
+    expect replies.count(reply => reply == "ok: step 16, carved \"mine\"\n") == 1
+    expect replies.count(reply => reply.starts_with("no: the stone has moved on")) == 2
+  })
+}

@@ -9,6 +9,7 @@ pub table Refusal | message: Str {
   already_joined  | "you have already joined"
   not_joined      | "`join NAME` first"
   bad_line        | "a line is 1 to 60 characters"
+  no_preview      | "give a line, or `preview` one first"
   bad_number      | "that needs a whole number"
   no_such_stanza  | "the poem has no such stanza"
 }

@@ -5,13 +5,15 @@ import tasks
 import server/listener
 import ./command { Command }
 import ./picture
+import ./preview { Booking, ticks_to_decide }
 import ./refusal { Refusal }
 import ./stone { Spoke, spoke_count }
 import ./verse { Author, Line, Verse }
 import ./view
-import ./wall { Shared, Wall }
+import ./wall { Preview, Shared, Wall }
 
 const max_line_size = 1024
+const max_bookings = 250  // for each connection
 
 pub const options: listener.Options = listener.Options {
   idle_timeout: forever,  // A poet may think for hours. TCP keepalive drops a dead connection.
@@ -29,6 +31,8 @@ fn leave(name: Author) { shared_state.change(Shared, (wall, _) => wall.leave(nam
 // What belongs to one connection, and nobody else sees.
 type Session {
   writer: Writer? = none,
+  bookings: Map<Line, Booking> = Map(),  // for the lines that were previewed, oldest first
+  last_previewed: Line? = none,
   top: Spoke = 0,  // the spoke that points up in this player's view
   has_quit: Bool = false,
 }
@@ -60,7 +64,9 @@ fn indented(body: [Text]) -> Text { body.map(line => "  {line}\n").join("") }
 fn Session.run(edit self, request: Command) -> Text {
   match request {
     :join(name) => @join(name)
-    :write(line) => @write(line)
+    :preview(line) => @preview(line)
+    :write(some(line)) => @write(line)
+    :write(none) => @write(@last_previewed else fail Refusal.no_preview)
     :look => @look()
     :spin(spokes) => {
       @top = (@top + spokes.floor_mod(spoke_count)) % spoke_count
@@ -88,12 +94,49 @@ fn Session.sign(self, line: Line) -> Verse {
   Verse { author: @writer?.name else fail Refusal.not_joined, line }
 }
 
-fn Session.write(self, line: Line) -> Text {
+fn count_words(count: Int) -> Text { count.with_noun("word", "words") }
+
+fn Session.forget_booking(edit self, line: Line) { @bookings.retain((other, _) => other != line) }
+
+// Returns a reply's body and the rest of its last line.
+fn Session.book(edit self, line: Line) -> (List<Text>, Text) {
   verse = @sign(line)
-  shared_state.change(Shared, (wall, _) => {
-    words = wall.write(verse)
-    ok("step {wall.stone.steps}, carved \"{line}\"", words.map(view.word))
-  })
+  Preview { booking, words } = shared_state.read(Shared, wall => wall.preview(verse))
+
+  @forget_booking(line)
+  if @bookings.size >= max_bookings { @forget_booking(@bookings.keys()[0]) }
+  @bookings[line] = booking
+  @last_previewed = line
+
+  summary = "it would make {count_words(words.size)} if you `write` within {ticks_to_decide} ticks"
+  (words.map(view.word), summary)
+}
+
+fn Session.preview(edit self, line: Line) -> Text {
+  (words, summary) = @book(line)
+  ok(summary, words)
+}
+
+fn Session.write(edit self, line: Line) -> Text {
+  verse = @sign(line)
+  booking: Booking? = @bookings.get(line)
+  (outcome, step) =
+    shared_state.change(Shared, (wall, _) => (wall.write(verse, booking), wall.stone.steps))
+
+  push = outcome else {
+    (words, summary) = @book(line)
+    return "{indented(words)}no: the stone has moved on since your preview, and now {summary}\n"
+  }
+
+  @forget_booking(line)
+  @last_previewed = none
+  hurried = if push.older_word_count == 0 {
+    ""
+  } else {
+    ", which also pushed {count_words(push.older_word_count)} from older lines into the poem"
+  }
+
+  ok("step {step}, carved \"{line}\"{hurried}", push.own_words.map(view.word))
 }
 
 fn Session.look(self) -> Text {
@@ -106,7 +149,7 @@ fn show(title: Str, draw: pure fn(Wall) -> List<Text>) -> Text {
 
 fn read_poem(from: Int?) -> Text {
   shared_state.read(Shared, wall => {
-    words = wall.poem.word_count().with_noun("word", "words")
+    words = count_words(wall.poem.word_count())
     stanzas = wall.poem.stanza_count().with_noun("stanza", "stanzas")
     ok("the poem has {words} in {stanzas}", wall.poem.page(from))
   })

@@ -5,6 +5,7 @@ import ./dictionary { Dictionary }
 import ./harvest { Word }
 import ./motion
 import ./poem { Poem }
+import ./preview { Booking }
 import ./refusal { Refusal }
 import ./stone { Stone }
 import ./verse { Author, Verse }
@@ -45,9 +46,23 @@ pub fn Wall.tick(edit self) {
   @gather(words)
 }
 
-// Returns the words that the push brought into line.
-pub fn Wall.write(edit self, verse: Verse) -> List<Word> {
-  words = motion.carve(edit @stone, @list.value, verse, @stone.steps + stone.line_gap)
+pub data Preview { booking: Booking, words: List<Word> }
+
+pub fn Wall.preview(self, verse: Verse) -> Preview {
+  booking = preview.book(@stone)
+  Preview { booking, words: preview.forecast(@stone, @list.value, verse, booking.start()) }
+}
+
+// What lined up during a line's push. The older words were on their way, and it only hurried them.
+pub data Push { own_words: List<Word>, older_word_count: Size }
+
+// Returns none, and carves nothing, if the line was previewed and that would no longer come true.
+pub fn Wall.write(edit self, verse: Verse, booking: Booking?) -> Push? {
+  if booking is some(booked) and not booked.holds(@stone) { return none }
+
+  start: Size = booking?.start() else @stone.steps + stone.line_gap
+  words = motion.carve(edit @stone, @list.value, verse, start)
   @gather(words)
-  words
+  own_words = words.filter(word => preview.is_made_by(word, verse, start))
+  Push { older_word_count: words.size - own_words.size, own_words }
 }
