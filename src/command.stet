@@ -11,6 +11,8 @@ pub type Command =
   | verses
   | spokes
   | poem(from: Int?)
+  | watch
+  | unwatch
   | help
   | quit
 
@@ -23,6 +25,7 @@ pub const help: List<Text> = [
   "verses         read the lines that are still on the stone",
   "spokes         read each spoke from hub to rim",
   "poem [N]       read the latest of the harvested poem, or from stanza N",
+  "watch          hear of each new line and word as it comes, until you `unwatch`",
   "quit           leave",
 ]
 
@@ -45,6 +48,8 @@ pub fn parse(line: [u8]) -> Command {
     ("spokes", none) => :spokes
     ("poem", none) => :poem(none)
     ("poem", some(number)) => :poem(parse_number(number))
+    ("watch", none) => :watch
+    ("unwatch", none) => :unwatch
     ("help", none) => :help
     ("quit", none) => :quit
     else => fail Refusal.unknown_command

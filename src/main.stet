@@ -19,7 +19,9 @@ data Options is cli.Cli {
 }
 
 fn keep_ticking(interval: Duration) {
-  while tasks.sleep(interval) is :woke { shared_state.change(Shared, (wall, _) => wall.tick()) }
+  while tasks.sleep(interval) is :woke {
+    shared_state.change(Shared, (wall, tx) => wall.tick(edit tx))
+  }
 }
 
 // The exit code is 2 for a bad option, and 1 for any other failure.

@@ -255,3 +255,41 @@ test "of those who preview together and then write at once, one gets the place" 
     expect replies.count(reply => reply.starts_with("no: the stone has moved on")) == 2
   })
 }
+
+// ## Watching
+
+// What arrives within a second, without being asked for.
+fn hear(connection: Str) -> Text { write_bytes(connection, "", 1s).bytes().utf8_lossy() }
+
+test "a watcher hears of each line and word once, in order, until they stop" with scenarios {
+  with_server(() => {
+    preview_an_ox()
+    connect("cy")
+    expect ask("cy", "watch") == "ok: watching\n"
+    expect hear("cy") == ""
+
+    _ = ask("bo", "write")
+    expect hear("cy") == "* bo carves \"oo\"\n* ox       step 19, spoke 2, by bo, ann\n"
+    wait(2m)
+    expect hear("cy") == "* ox       step 21, spoke 3, by bo, ann\n"
+    expect hear("ann") == ""
+
+    expect ask("cy", "x".repeat(5000)) == "no: that is far too long to be a command\n"
+    expect ask("cy", "unwatch") == "ok: not watching\n"
+    _ = ask("bo", "write hush")
+    expect hear("cy") == ""
+  })
+}
+
+test "news doesn't spoil a command that's half typed" with scenarios {
+  with_server(() => {
+    join("ann")
+    join("bo")
+    _ = ask("bo", "watch")
+    expect write_bytes("bo", "write slow", 1s).bytes() == ""
+    _ = ask("ann", "write quick")
+    expect hear("bo") == "* ann carves \"quick\"\n"
+    expect write_bytes("bo", "ly\n", 1s).bytes()
+      == "ok: step 15, carved \"slowly\"\n* bo carves \"slowly\"\n"
+  })
+}

@@ -33,7 +33,8 @@ type Session {
   writer: Writer? = none,
   bookings: Map<Line, Booking> = Map(),  // for the lines that were previewed, oldest first
   last_previewed: Line? = none,
-  top: Spoke = 0,  // the spoke that points up in this player's view
+  top: Spoke = 0,           // the spoke that points up in this player's view
+  news_seen: Size? = none,  // none unless they're watching
   has_quit: Bool = false,
 }
 
@@ -41,17 +42,34 @@ pub fn handle_connection(edit connection: listener.Connection) {
   var session = Session {}
   connection.send(ok("this is the Spiral Inscription, so `join NAME` or ask for `help`"))
   while not session.has_quit {
+    connection.send(session.take_news())
     connection.mark_idle()
-    line = connection.read_line(max_line_size) catch :too_long {
-      connection.skip_line()
-      connection.send(no(:too_long))
-      continue
-    }
-
+    line = session.next_line(edit connection) else continue
     if line.trim().is_empty() { continue }
     reply = session.run(command.parse(line)) catch refusal { no(refusal) }
     connection.send(reply)
   }
+}
+
+// Waits for a line, or returns none if there's something else to do first.
+fn Session.next_line(self, edit connection: listener.Connection) -> List<u8>? {
+  {
+    seen = @news_seen else return connection.read_line(max_line_size)
+    connection.read_line_or(max_line_size, wall.news_added, () => news_count() > seen)
+  } catch :too_long {
+    connection.skip_line()
+    connection.send(no(:too_long))
+    none
+  }
+}
+
+fn news_count() -> Size { shared_state.read(Shared, wall => wall.news.count) }
+
+fn Session.take_news(edit self) -> Text {
+  seen = @news_seen else return ""
+  update = shared_state.read(Shared, wall => wall.news.since(seen))
+  @news_seen = seen + update.missed + update.events.size
+  view.update(update).map(line => "* {line}\n").join("")
 }
 
 // A reply's body is indented, so that nothing a player writes can pass for its last line.
@@ -75,6 +93,14 @@ fn Session.run(edit self, request: Command) -> Text {
     :verses => show("the lines on the stone, oldest first", wall => view.verses(wall.stone))
     :spokes => show("the spokes, from hub to rim", wall => view.spokes(wall.stone))
     :poem(from) => read_poem(from)
+    :watch => {
+      @news_seen = @news_seen else news_count()
+      ok("watching")
+    }
+    :unwatch => {
+      @news_seen = none
+      ok("not watching")
+    }
     :help => ok("those are the commands", command.help)
     :quit => {
       @has_quit = true
@@ -120,8 +146,10 @@ fn Session.preview(edit self, line: Line) -> Text {
 fn Session.write(edit self, line: Line) -> Text {
   verse = @sign(line)
   booking: Booking? = @bookings.get(line)
-  (outcome, step) =
-    shared_state.change(Shared, (wall, _) => (wall.write(verse, booking), wall.stone.steps))
+  (outcome, step) = shared_state.change(
+    Shared,
+    (wall, tx) => (wall.write(edit tx, verse, booking), wall.stone.steps),
+  )
 
   push = outcome else {
     (words, summary) = @book(line)

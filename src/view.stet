@@ -1,5 +1,6 @@
 // Turns what's on the wall into lines of text.
 import ./harvest { Word }
+import ./news { Update }
 import ./stone { Letter, Spoke, Stone }
 
 // Players count spokes from 1.
@@ -13,6 +14,22 @@ fn author_names(letters: [Letter]) -> Text {
 pub fn word(found: Word) -> Text {
   place = "step {found.step}, spoke {spoke_label(found.spoke)}"
   "{found.text().pad_end(stone.turn_count)}  {place}, by {author_names(found.letters)}"
+}
+
+pub fn update(latest: Update) -> List<Text> {
+  var lines = List<Text>()
+  if latest.missed > 0 {
+    lines.push("you fell behind, and missed {latest.missed} of these")
+  }
+
+  for event in latest.events {
+    lines.push(match event {
+      :carved(verse) => "{verse.author} carves \"{verse.line}\""
+      :found(found) => word(found)
+    })
+  }
+
+  lines
 }
 
 fn read_spoke(disk: Stone, spoke: Spoke) -> Text {

@@ -1,9 +1,11 @@
 // The state that all connections share. A change runs on a draft, so if it fails or panics, the
 // wall stays as it was and the other connections carry on.
-import shared_state { SharedState, Table, Visitor }
+import shared_state { SharedState, Table, Tx, Visitor }
+import tasks
 import ./dictionary { Dictionary }
 import ./harvest { Word }
 import ./motion
+import ./news { News }
 import ./poem { Poem }
 import ./preview { Booking }
 import ./refusal { Refusal }
@@ -12,17 +14,21 @@ import ./verse { Author, Verse }
 
 pub shared port Shared = SharedState<Wall>
 
+pub const news_added = tasks.Notify.new()
+
 data Present {}
 
 pub type Wall {
   list: Frozen<Dictionary>,  // frozen, so that a change doesn't copy it
   pub readonly stone: Stone = Stone.new(),
   pub readonly poem: Poem = Poem.new(),
+  pub readonly news: News = News.new(),
   writers: Table<Author, Present> = Table(),
 }
 
 fn Wall.visit_tables(edit self, edit visitor: Visitor) {
   @poem.visit_tables(edit visitor)
+  @news.visit_tables(edit visitor)
   @writers.visit(edit visitor)
 }
 
@@ -38,12 +44,16 @@ pub fn Wall.join(edit self, author: Author) {
 pub fn Wall.leave(edit self, author: Author) { @writers.remove(author) }
 
 fn Wall.gather(edit self, words: [Word]) {
-  for word in words { @poem.add(word) }
+  for word in words {
+    @poem.add(word)
+    @news.add(:found(word))
+  }
 }
 
-pub fn Wall.tick(edit self) {
+pub fn Wall.tick(edit self, edit tx: Tx) {
   words = motion.creep(edit @stone, @list.value, @stone.steps + 1)
   @gather(words)
+  if not words.is_empty() { tx.wake_all(news_added) }
 }
 
 pub data Preview { booking: Booking, words: List<Word> }
@@ -57,12 +67,15 @@ pub fn Wall.preview(self, verse: Verse) -> Preview {
 pub data Push { own_words: List<Word>, older_word_count: Size }
 
 // Returns none, and carves nothing, if the line was previewed and that would no longer come true.
-pub fn Wall.write(edit self, verse: Verse, booking: Booking?) -> Push? {
+pub fn Wall.write(edit self, edit tx: Tx, verse: Verse, booking: Booking?) -> Push? {
   if booking is some(booked) and not booked.holds(@stone) { return none }
 
   start: Size = booking?.start() else @stone.steps + stone.line_gap
   words = motion.carve(edit @stone, @list.value, verse, start)
+  @news.add(:carved(verse))
   @gather(words)
+  tx.wake_all(news_added)
+
   own_words = words.filter(word => preview.is_made_by(word, verse, start))
   Push { older_word_count: words.size - own_words.size, own_words }
 }
