@@ -3,7 +3,9 @@ import shared_state { Queue, Visitor }
 import ./harvest { Word }
 import ./verse { Verse }
 
-const max_events = 1000
+// One push has to fit, or even a prompt watcher would miss some of it. That's at most 72 steps,
+// each with 21 words on each of 12 spokes.
+const max_events = 20_000
 
 pub type Event = carved(Verse) | found(Word)
 
@@ -21,12 +23,13 @@ pub fn News.add(edit self, take event: Event) {
 
 pub data Update { missed: Size, events: List<Event> }
 
-// What's new to a watcher who knows of the first `seen` events.
-pub fn News.since(self, seen: Size) -> Update {
+// What's next for a watcher who knows of the first `seen` events, up to `limit` of them.
+pub fn News.since(self, seen: Size, limit: Size) -> Update {
   unseen = @count - seen
   kept = min(unseen, @latest.size())
+  first = @latest.size() - kept
   var events = List<Event>()
-  for index in @latest.size() - kept..@latest.size() {
+  for index in first..first + min(kept, limit) {
     events.push(@latest.get(index) else panic("the index is in range"))
   }
 

@@ -13,6 +13,7 @@ import ./view
 import ./wall { Preview, Shared, Wall }
 
 const max_line_size = 1024
+const max_news_per_send = 100
 const max_bookings = 250  // for each connection
 
 pub const options: listener.Options = listener.Options {
@@ -67,7 +68,7 @@ fn news_count() -> Size { shared_state.read(Shared, wall => wall.news.count) }
 
 fn Session.take_news(edit self) -> Text {
   seen = @news_seen else return ""
-  update = shared_state.read(Shared, wall => wall.news.since(seen))
+  update = shared_state.read(Shared, wall => wall.news.since(seen, max_news_per_send))
   @news_seen = seen + update.missed + update.events.size
   view.update(update).map(line => "* {line}\n").join("")
 }

@@ -1,0 +1,177 @@
+// Plays generated games on a Wall and on a slow model, which is written from the spec's words and
+// calls none of the wall's code.
+import ./news { Update }
+
+const listed: List<Text> = ["ab", "aa", "bab", "abb", "abba", "bbaab", "aaaaaa", "abababa"]
+
+// ## The model
+
+data Mark { glyph: u8, author: Text, line_number: Int }
+data Sighting { step: Int, spoke: Int, text: Text, authors: List<Text>, line_number: Int }
+
+// `tape` is all that was ever fed in, oldest first.
+type Model { tape: List<Mark?> = [], sightings: List<Sighting> = [] }
+
+// Walks out from the hub, past turns of 12, 24 and so on, and reads a twelfth of the way round
+// each.
+fn Model.read_spoke(self, spoke: Int) -> List<Mark?> {
+  var marks = List<Mark?>(), passed = 0
+  for size in [12, 24, 36, 48, 60, 72, 84] {
+    age = passed + size * spoke / 12
+    marks.push(if age < @tape.size { @tape[@tape.size - 1 - age] } else { none })
+    passed += size
+  }
+
+  marks
+}
+
+fn Model.feed(edit self, take mark: Mark?) {
+  @tape.push(mark)
+  for spoke in 0..12 {
+    marks = @read_spoke(spoke)
+    for from in 0..7 {
+      for text in listed.sorted_by(text => text.size) {
+        if from + text.size > 7 { continue }
+        if not every i in 0..text.size { marks[from + i]?.glyph == text[i] } { continue }
+        used: List<Mark> = marks[from..from + text.size].filter_map(it => it)
+        authors: List<Text> = used.map(it => it.author)
+        if Set.of(authors).size < 2 { continue }
+        line_number = used[0].line_number
+        @sightings.push(Sighting { step: @tape.size, spoke, text, authors, line_number })
+      }
+    }
+  }
+}
+
+fn Model.write(edit self, verse: Verse, start: Int, line_number: Int) {
+  while @tape.size < start { @feed(none) }
+  for glyph in verse.line.bytes {
+    @feed(if glyph == ' ' { none } else { Mark { glyph, author: verse.author, line_number } })
+  }
+}
+
+// ## The game
+
+type Player = ann | bo | cy
+type Piece = a | b | ab | ba | spaced
+type Ticks = Int where 0 <= it <= 14
+type Repeats = Int where 1 <= it <= 20
+
+// A few pieces that repeat make lines that are long, and often cross in words.
+data Draft { player: Player, pieces: [Piece; 3], repeats: Repeats }
+type Move = wait(Ticks) | write(Draft) | preview(Draft, then_wait: Ticks, rival: Draft?)
+
+fn Draft.verse(self) -> Verse {
+  phrase = @pieces.map(piece => if piece is :spaced { "a b" } else { piece.name }).join("")
+  Verse { author: @player.name, line: phrase.repeat(@repeats).first_bytes(60).trim() }
+}
+
+fn matches(words: [Word], sightings: [Sighting]) -> Bool {
+  words.map(it => "{it.step} {it.spoke} {it.text()} {it.letters.map(letter => letter.author)}")
+    == sightings.map(it => "{it.step} {it.spoke} {it.text} {it.authors}")
+}
+
+type Game {
+  wall: Wall = Wall { list: Frozen.of(dictionary.parse(listed.join("\n"))) },
+  model: Model = Model {},
+  line_count: Int = 0,
+  promises: Map<Int, List<Word>> = Map(),  // each previewed line's number, and what was shown
+}
+
+// Runs one action, and expects the stone and the newly found words to be the model's.
+fn Game.compare_after(edit self, action: fn(edit Wall, edit Model)) {
+  news_before = @wall.news.count
+  found_before = @model.sightings.size
+  action(edit @wall, edit @model)
+
+  on_stone = @model.tape.last_items(336).reversed().map(mark => mark?.glyph)
+  expect @wall.stone.slots[..on_stone.size].map(slot => slot?.glyph) == on_stone
+  Update { missed, events } = @wall.news.since(news_before, limit: Size.max_items())
+  expect missed == 0
+  words: List<Word> = events.filter_map(it => if it is :found(word) { word } else { none })
+  expect matches(words, @model.sightings[found_before..])
+  expect @wall.poem.word_count() == @model.sightings.size
+}
+
+fn Game.wait(edit self, ticks: Int) {
+  var tx = Tx.for_test()
+  for _ in 0..ticks {
+    @compare_after((wall, model) => {
+      wall.tick(edit tx)
+      model.feed(none)
+    })
+  }
+}
+
+fn Game.write(edit self, verse: Verse, booking: Booking?, start: Int) {
+  var tx = Tx.for_test()
+  @line_count += 1
+  number = @line_count
+  @compare_after((wall, model) => {
+    expect wall.write(edit tx, verse, booking) is not none
+    model.write(verse, start, number)
+  })
+}
+
+fn Game.write_now(edit self, verse: Verse) { @write(verse, none, @model.tape.size + 2) }
+
+fn Game.preview_and_write(edit self, verse: Verse, ticks: Int, rival: Draft?) {
+  shown = @wall.preview(verse)
+  start = @model.tape.size + 12
+  if rival is some(draft) { @write_now(draft.verse()) }
+  @wait(ticks)
+  if rival is none and ticks <= 12 {
+    @write(verse, shown.booking, start)
+    @promises[@line_count] = shown.words
+  } else {
+    var tx = Tx.for_test()
+    @compare_after((wall, _) => { expect wall.write(edit tx, verse, shown.booking) is none })
+  }
+}
+
+// Plays until the stone is empty again, and then holds each preview to what happened.
+fn play(moves: [Move]) -> Game {
+  var game = Game {}
+  for move in moves {
+    match move {
+      :wait(ticks) => game.wait(ticks)
+      :write(draft) => game.write_now(draft.verse())
+      :preview(draft, ticks, rival) => game.preview_and_write(draft.verse(), ticks, rival)
+    }
+  }
+
+  game.wait(336)
+  expect game.wall.stone.slots.all(slot => slot is none)
+  for number, words in game.promises {
+    expect matches(words, game.model.sightings.filter(it => it.line_number == number))
+  }
+
+  game
+}
+
+test "the wall agrees with the model, and previews come true" (moves: [Move; 8]) { _ = play(moves) }
+
+test "they agree on a full stone, with words that reach from the hub to the rim" {
+  game = play(List.filled_by(12, i => {
+    draft = Draft { player: Player.all[i % 3], pieces: [:a, :b, :ab], repeats: 15 }
+    :preview(
+      Draft { ..draft, pieces: if i % 4 == 0 { draft.pieces } else { [:a, :a, :ba] } },
+      i,
+      none,
+    )
+  }))
+
+  expect game.model.sightings.any(it => it.text.size == 7)
+  expect game.promises.size == 12
+}
+
+test "a watcher misses nothing of a push that makes over a thousand words" {
+  by_bo = Draft { player: :bo, pieces: [:a, :a, :ab], repeats: 14 }
+  by_ann = Draft { player: :ann, pieces: [:a, :a, :a], repeats: 8 }
+  _ = play([
+    :write(Draft { ..by_bo, repeats: 11 }),
+    :write(by_ann),
+    :write(Draft { ..by_ann, repeats: 2 }),
+    :write(by_bo),
+  ])
+}
