@@ -25,3 +25,6 @@
 - A line's preview is also out of date once its own writer has carved another line.
 - A connection remembers its previews of the last 250 different lines. Any other line is carved as one
   that was never previewed.
+- One address may write or preview 300 lines at once, and then one a second.
+- The poem keeps its latest 10,000 stanzas, which keep their numbers.
+- A watcher who falls 20,000 lines and words behind is told how many they missed.

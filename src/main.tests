@@ -293,3 +293,29 @@ test "news doesn't spoil a command that's half typed" with scenarios {
       == "ok: step 15, carved \"slowly\"\n* bo carves \"slowly\"\n"
   })
 }
+
+// ## Limits
+
+test "a flood of lines is slowed, even if it reconnects" with scenarios {
+  with_server(() => {
+    join("ann")
+    flood = "write a\npreview b\n".repeat(150) + "write c\n"
+    replies = write_bytes("ann", flood, 1s).bytes().utf8_lossy()
+    expect replies.count("ok: ") == 300
+    expect replies.ends_with("no: the chisel needs a rest, so wait a second\n")
+
+    join("bo")
+    expect ask("bo", "write d").starts_with("no: the chisel")
+    wait(1s)
+    expect ask("bo", "write d").starts_with("ok: ")
+  })
+}
+
+test "a connection remembers its last 250 previews" with scenarios {
+  with_server(() => {
+    join("ann")
+    _ = write_bytes("ann", List.filled_by(251, i => "preview {i}\n").join(""), 1s)
+    expect ask("ann", "write 0") == "ok: step 3, carved \"0\"\n"
+    expect ask("ann", "write 1").starts_with("no: the stone has moved on")
+  })
+}

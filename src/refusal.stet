@@ -10,6 +10,7 @@ pub table Refusal | message: Str {
   not_joined      | "`join NAME` first"
   bad_line        | "a line is 1 to 60 characters"
   no_preview      | "give a line, or `preview` one first"
+  too_fast        | "the chisel needs a rest, so wait a second"
   bad_number      | "that needs a whole number"
   no_such_stanza  | "the poem has no such stanza"
 }

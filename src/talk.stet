@@ -3,6 +3,7 @@ import net
 import shared_state
 import tasks
 import server/listener
+import server/rate
 import ./command { Command }
 import ./picture
 import ./preview { Booking, ticks_to_decide }
@@ -16,12 +17,17 @@ const max_line_size = 1024
 const max_news_per_send = 100
 const max_bookings = 250  // for each connection
 
+// Writes and previews from one address. It's far above what people type, and stops a flood from
+// washing out the poem.
+const pace = rate.Rate { name: "lines", n: 60, per: 1m, burst: 300 }
+
 pub const options: listener.Options = listener.Options {
   idle_timeout: forever,  // A poet may think for hours. TCP keepalive drops a dead connection.
   read_timeout: 10m,
   shutdown_timeout: 4s,
   files_per_connection: 0,
-  limits: tasks.Limits { cpu: :per_slice(10s), memory: 16 << 20 },
+  memory_per_connection: 64 << 10,
+  limits: tasks.Limits { cpu: :per_slice(10s), memory: 64 << 20 },
 }
 
 // However the connection ends, its Writer is dropped, and that frees the name.
@@ -31,6 +37,7 @@ fn leave(name: Author) { shared_state.change(Shared, (wall, _) => wall.leave(nam
 
 // What belongs to one connection, and nobody else sees.
 type Session {
+  source: u64,  // stands for the client's address
   writer: Writer? = none,
   bookings: Map<Line, Booking> = Map(),  // for the lines that were previewed, oldest first
   last_previewed: Line? = none,
@@ -40,7 +47,7 @@ type Session {
 }
 
 pub fn handle_connection(edit connection: listener.Connection) {
-  var session = Session {}
+  var session = Session { source: connection.source() }
   connection.send(ok("this is the Spiral Inscription, so `join NAME` or ask for `help`"))
   while not session.has_quit {
     connection.send(session.take_news())
@@ -117,8 +124,11 @@ fn Session.join(edit self, name: Author) -> Text {
   ok("welcome, {name}")
 }
 
+// Every line that's written or previewed comes through here, once.
 fn Session.sign(self, line: Line) -> Verse {
-  Verse { author: @writer?.name else fail Refusal.not_joined, line }
+  author = @writer?.name else fail Refusal.not_joined
+  if not rate.spend(pace, "{@source}", 1) { fail Refusal.too_fast }
+  Verse { author, line }
 }
 
 fn count_words(count: Int) -> Text { count.with_noun("word", "words") }
@@ -126,21 +136,20 @@ fn count_words(count: Int) -> Text { count.with_noun("word", "words") }
 fn Session.forget_booking(edit self, line: Line) { @bookings.retain((other, _) => other != line) }
 
 // Returns a reply's body and the rest of its last line.
-fn Session.book(edit self, line: Line) -> (List<Text>, Text) {
-  verse = @sign(line)
+fn Session.book(edit self, verse: Verse) -> (List<Text>, Text) {
   Preview { booking, words } = shared_state.read(Shared, wall => wall.preview(verse))
 
-  @forget_booking(line)
+  @forget_booking(verse.line)
   if @bookings.size >= max_bookings { @forget_booking(@bookings.keys()[0]) }
-  @bookings[line] = booking
-  @last_previewed = line
+  @bookings[verse.line] = booking
+  @last_previewed = verse.line
 
   summary = "it would make {count_words(words.size)} if you `write` within {ticks_to_decide} ticks"
   (words.map(view.word), summary)
 }
 
 fn Session.preview(edit self, line: Line) -> Text {
-  (words, summary) = @book(line)
+  (words, summary) = @book(@sign(line))
   ok(summary, words)
 }
 
@@ -153,7 +162,7 @@ fn Session.write(edit self, line: Line) -> Text {
   )
 
   push = outcome else {
-    (words, summary) = @book(line)
+    (words, summary) = @book(verse)
     return "{indented(words)}no: the stone has moved on since your preview, and now {summary}\n"
   }
 
