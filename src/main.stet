@@ -1,4 +1,4 @@
-// spiral --listen HOST:PORT --words FILE [--tick 3s]
+// spiral --listen HOST:PORT --words FILE [--tick 5s]
 //
 // A poetry wall on a turning disk. README.md describes the game and its commands.
 
@@ -15,7 +15,7 @@ import ./wall { Shared }
 data Options is cli.Cli {
   listen: net.Address,  // where players connect
   words: cli.File,      // the words to look for, one on each line
-  tick: Duration = 3s,  // how often the text creeps outward
+  tick: Duration = 5s,  // how often the text creeps outward
 }
 
 fn keep_ticking(interval: Duration) {
