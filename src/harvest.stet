@@ -1,9 +1,14 @@
 // Finds the words that lie on the spokes.
+part harvest_rules
+
 import ./dictionary { Dictionary }
 import ./stone { Letter, Spoke, Stone, Turn, turn_count }
 
 // A word, and when and where it lay. Its first letter was on `turn`, and the rest followed outward.
 pub data Word { step: Size, spoke: Spoke, turn: Turn, letters: List<Letter> }
+
+// The step at which the word's first letter went in. That's its newest, being nearest the hub.
+pub fn Word.entry_step(self) -> Int { @step - stone.slot_at(@spoke, @turn) }
 
 fn spelling(letters: [Letter]) -> List<u8> { letters.map(letter => letter.glyph) }
 
@@ -15,8 +20,39 @@ fn has_two_authors(letters: [Letter]) -> Bool {
 
 // The words that begin where a spoke crosses a turn, shortest first.
 fn words_from(disk: Stone, list: Dictionary, spoke: Spoke, turn: Turn) -> List<Word> {
+  claim every word in result {
+    (word.step, word.spoke, word.turn) == (disk.steps, spoke, turn)
+      and is_harvestable(word, disk.tape, list)
+  }
+
+  claim every word: Word {
+    if (word.step, word.spoke, word.turn) == (disk.steps, spoke, turn)
+        and is_harvestable(word, disk.tape, list) {
+      result.has(word)
+    }
+  }
+
+  claim is_in_order(result)
+
   var words = List<Word>(), letters = List<Letter>()
   for outer in turn..turn_count {
+    invariant letters.size == outer - turn
+    invariant lay_on_spoke(Word { step: disk.steps, spoke, turn, letters }, disk.tape)
+    invariant is_in_order(words)
+    invariant every word in words {
+      (word.step, word.spoke, word.turn) == (disk.steps, spoke, turn)
+        and word.letters.size <= letters.size
+        and is_harvestable(word, disk.tape, list)
+    }
+
+    invariant every word: Word {
+      if (word.step, word.spoke, word.turn) == (disk.steps, spoke, turn)
+          and word.letters.size <= letters.size
+          and is_harvestable(word, disk.tape, list) {
+        words.has(word)
+      }
+    }
+
     letter = disk.at(spoke, outer) else break
     letters.push(letter)
     if has_two_authors(letters) and list.words.has(spelling(letters)) {
@@ -29,9 +65,35 @@ fn words_from(disk: Stone, list: Dictionary, spoke: Spoke, turn: Turn) -> List<W
 
 // The words that lie on the stone now, spoke by spoke and from hub to rim.
 pub fn find_words(disk: Stone, list: Dictionary) -> List<Word> {
+  claim is_harvest(result, disk.tape, list, disk.steps - 1, disk.steps)
+
   var words = List<Word>()
   for spoke in 0..stone.spoke_count {
-    for turn in 0..turn_count { words.append(words_from(disk, list, spoke, turn)) }
+    invariant is_in_order(words)
+    invariant every word in words { word.step == disk.steps and word.spoke < spoke }
+    invariant every word: Word {
+      if word.step == disk.steps and word.spoke < spoke and is_harvestable(word, disk.tape, list) {
+        words.has(word)
+      }
+    }
+
+    for turn in 0..turn_count {
+      invariant is_in_order(words)
+      invariant every word in words {
+        word.step == disk.steps
+          and (word.spoke < spoke or (word.spoke == spoke and word.turn < turn))
+      }
+
+      invariant every word: Word {
+        if word.step == disk.steps
+            and (word.spoke < spoke or (word.spoke == spoke and word.turn < turn))
+            and is_harvestable(word, disk.tape, list) {
+          words.has(word)
+        }
+      }
+
+      words.append(words_from(disk, list, spoke, turn))
+    }
   }
 
   words

@@ -1,7 +1,7 @@
 // The ways that the text moves. It goes a step at a time, and the spokes are read after each step,
 // so a word that lines up partway through a push isn't missed.
 import ./dictionary { Dictionary }
-import ./harvest { Word }
+import ./harvest { Word, harvests_join, is_harvest }
 import ./stone { Letter, Stone }
 import ./verse { Verse }
 
@@ -22,6 +22,7 @@ pub spec fn is_carved(tape: [Letter?], before: [Letter?], verse: Verse, start: I
 
 fn step(edit disk: Stone, list: Dictionary, take letter: Letter?) -> List<Word> {
   claim disk.tape == old disk.tape + [letter]
+  claim is_harvest(result, disk.tape, list, old disk.steps, disk.steps)
 
   disk.feed(letter)
   harvest.find_words(disk, list)
@@ -31,9 +32,18 @@ fn step(edit disk: Stone, list: Dictionary, take letter: Letter?) -> List<Word> 
 pub fn creep(edit disk: Stone, list: Dictionary, steps: Size) -> List<Word> {
   claim disk.steps == max(old disk.steps, steps) and disk.tape[..old disk.steps] == old disk.tape
   claim every index in old disk.steps..disk.steps { disk.tape[index] is none }
+  claim is_harvest(result, disk.tape, list, old disk.steps, disk.steps)
 
   var words = List<Word>()
-  while disk.steps < steps { words.append(step(edit disk, list, none)) }
+  while disk.steps < steps {
+    invariant is_harvest(words, disk.tape, list, old disk.steps, disk.steps)
+
+    spec before = disk.tape
+    found = step(edit disk, list, none)
+    proof harvests_join(words, found, before, disk.tape, list, old disk.steps)
+    words.append(found)
+  }
+
   words
 }
 
@@ -41,10 +51,16 @@ pub fn creep(edit disk: Stone, list: Dictionary, steps: Size) -> List<Word> {
 pub fn carve(edit disk: Stone, list: Dictionary, verse: Verse, start: Size) -> List<Word> {
   require disk.steps <= start
   claim is_carved(disk.tape, old disk.tape, verse, start)
+  claim is_harvest(result, disk.tape, list, old disk.steps, disk.steps)
 
   var words = creep(edit disk, list, start)
   for index in 0..verse.line.size {
-    words.append(step(edit disk, list, stone.letter_of(verse, index)))
+    invariant is_harvest(words, disk.tape, list, old disk.steps, disk.steps)
+
+    spec before = disk.tape
+    found = step(edit disk, list, stone.letter_of(verse, index))
+    proof harvests_join(words, found, before, disk.tape, list, old disk.steps)
+    words.append(found)
   }
 
   words
