@@ -5,15 +5,15 @@
 // Writing the line pushes in whatever blanks the ticks haven't yet, and it lands in that same
 // place.
 import ./dictionary { Dictionary }
-import ./harvest { Word }
+import ./harvest { Word, is_harvestable }
 import ./motion
-import ./stone { Stone }
+import ./stone { Letter, Stone }
 import ./verse { Verse }
 
 pub const ticks_to_decide = 12
 
 // A place for a line, which is promised only while the text just creeps toward it.
-pub type Booking { made_at: Size }
+pub type Booking { pub readonly made_at: Size }
 
 pub fn book(disk: Stone) -> Booking { Booking { made_at: disk.steps } }
 
@@ -22,6 +22,10 @@ pub fn Booking.start(self) -> Size { @made_at + ticks_to_decide }
 
 // A booking holds until its place has gone by, or a letter goes in ahead of it.
 pub fn Booking.holds(self, disk: Stone) -> Bool {
+  claim result
+    == (@made_at <= disk.steps <= @made_at + 12
+      and every index in @made_at..disk.steps { disk.tape[index] is none })
+
   steps_since = disk.steps - @made_at
   0 <= steps_since <= ticks_to_decide and disk.slots[..steps_since].all(slot => slot is none)
 }
@@ -29,15 +33,84 @@ pub fn Booking.holds(self, disk: Stone) -> Bool {
 // A word belongs to the line that gave it its first letter. That's its newest, so text that comes
 // after a line can't add to that line's words, or spoil one.
 pub fn is_made_by(word: Word, verse: Verse, start: Size) -> Bool {
-  entered_at = word.step - stone.slot_at(word.spoke, word.turn)
-  start < entered_at <= start + verse.line.size
+  spec first_letter_index = word.step - 1 - stone.slot_at(word.spoke, word.turn)  // on the tape
+  claim result == (0 <= first_letter_index - start < verse.line.size)
+
+  start < word.entry_step() <= start + verse.line.size
+}
+
+// `future` is a tape on which the verse went in next after `before`, at `start`. Anything may
+// follow.
+pub spec fn goes_in_next(future: [Letter?], before: [Letter?], verse: Verse, start: Size) -> Bool {
+  0 <= start + verse.line.size <= future.size
+    and motion.is_carved(future[..start + verse.line.size], before, verse, start)
+}
+
+// **Previews.** In every such future, `words` are exactly the words that the verse makes.
+pub spec fn foretells(
+  words: [Word],
+  before: [Letter?],
+  list: Dictionary,
+  verse: Verse,
+  start: Size,
+) -> Bool {
+  every future: List<Letter?> {
+    if goes_in_next(future, before, verse, start) {
+      every word: Word {
+        words.has(word) == (is_made_by(word, verse, start) and is_harvestable(word, future, list))
+      }
+    }
+  }
 }
 
 // Every word that the verse would make on its way to the rim. It's played out on a copy of the
 // stone.
 pub fn forecast(disk: Stone, list: Dictionary, verse: Verse, start: Size) -> List<Word> {
-  var future = copy disk
-  var words = motion.carve(edit future, list, verse, start)
-  words.append(motion.creep(edit future, list, future.steps + stone.slot_count))
+  claim foretells(result, disk.tape, list, verse, start)
+
+  var trial = copy disk
+  var words = motion.carve(edit trial, list, verse, start)
+  spec carved = trial.tape
+  later = motion.creep(edit trial, list, trial.steps + stone.slot_count)
+  proof harvest.harvests_join(words, later, carved, trial.tape, list, disk.steps)
+  words.append(later)
+
+  prove every future: List<Letter?> {
+    if goes_in_next(future, disk.tape, verse, start) {
+      every word: Word {
+        if is_made_by(word, verse, start) {
+          is_harvestable(word, future, list) == is_harvestable(word, trial.tape, list)
+        }
+      }
+    }
+  } by {
+    if goes_in_next(future, disk.tape, verse, start) {
+      futures_agree(future, trial.tape, disk.tape, list, verse, start)
+    }
+  }
+
   words.filter(word => is_made_by(word, verse, start))
+}
+
+proof fn futures_agree(
+  a: [Letter?],
+  b: [Letter?],
+  before: [Letter?],
+  list: Dictionary,
+  verse: Verse,
+  start: Size,
+) {
+  require goes_in_next(a, before, verse, start), goes_in_next(b, before, verse, start)
+  claim every word: Word {
+    if is_made_by(word, verse, start) {
+      is_harvestable(word, a, list) == is_harvestable(word, b, list)
+    }
+  } by {
+    if is_made_by(word, verse, start) {
+      spec end = start + verse.line.size
+      prove a[..end] == b[..end]
+      harvest.later_text_is_ignored(word, a[..end], a, list)
+      harvest.later_text_is_ignored(word, a[..end], b, list)
+    }
+  }
 }

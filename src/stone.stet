@@ -14,12 +14,13 @@ pub type Turn = Int where 0 <= it < turn_count  // Turn 0 is at the hub.
 // The innermost turn holds 12 letters, the next 24, and so on.
 pub fn turn_size(turn: Turn) -> Int { spoke_count * (turn + 1) }
 
-spec fn slots_before(turn: Turn) -> Int { [0, 12, 36, 72, 120, 180, 252][turn] }
+// For claims: where each turn begins, and where the last one ends.
+const turn_starts = [0, 12, 36, 72, 120, 180, 252, 336]
 
 // The slot where a spoke crosses a turn. Slots are counted along the groove from the hub.
 pub fn slot_at(spoke: Spoke, turn: Turn) -> Int {
   // A spoke is straight, since it's the same fraction of the way round each turn.
-  claim 12 * (result - slots_before(turn)) == spoke * turn_size(turn)
+  claim 12 * (result - turn_starts[turn]) == spoke * (turn_starts[turn + 1] - turn_starts[turn])
   claim 0 <= result < slot_count
 
   slots_in_earlier_turns = turn * turn_size(turn) / 2

@@ -44,6 +44,10 @@ pub fn Wall.join(edit self, author: Author) {
 pub fn Wall.leave(edit self, author: Author) { @writers.remove(author) }
 
 fn Wall.gather(edit self, words: [Word]) {
+  // Only true words reach the poem and the watchers.
+  proved require every word in words { harvest.is_harvestable(word, @stone.tape, @list.value) }
+  claim identical(@stone, old @stone)
+
   for word in words {
     @poem.add(word)
     @news.add(:found(word))
@@ -51,6 +55,8 @@ fn Wall.gather(edit self, words: [Word]) {
 }
 
 pub fn Wall.tick(edit self, edit tx: Tx) {
+  claim @stone.tape == old @stone.tape + [none]
+
   words = motion.creep(edit @stone, @list.value, @stone.steps + 1)
   @gather(words)
   if not words.is_empty() { tx.wake_all(news_added) }
@@ -59,6 +65,9 @@ pub fn Wall.tick(edit self, edit tx: Tx) {
 pub data Preview { booking: Booking, words: List<Word> }
 
 pub fn Wall.preview(self, verse: Verse) -> Preview {
+  claim result.booking.made_at == @stone.steps
+  claim preview.foretells(result.words, @stone.tape, @list.value, verse, result.booking.start())
+
   booking = preview.book(@stone)
   Preview { booking, words: preview.forecast(@stone, @list.value, verse, booking.start()) }
 }
@@ -68,6 +77,17 @@ pub data Push { own_words: List<Word>, older_word_count: Size }
 
 // Returns none, and carves nothing, if the line was previewed and that would no longer come true.
 pub fn Wall.write(edit self, edit tx: Tx, verse: Verse, booking: Booking?) -> Push? {
+  claim (result is none) == (booking is some(booked) and not booked.holds(old @stone))
+  claim if result is none { identical(self, old self) }
+  claim if booking is none {
+    motion.is_carved(@stone.tape, old @stone.tape, verse, old @stone.steps + 2)
+  }
+
+  // A previewed line goes in just as its preview supposed, after the tape as it was then.
+  claim if booking is some(booked) and result is not none {
+    preview.goes_in_next(@stone.tape, (old @stone.tape)[..booked.made_at], verse, booked.start())
+  }
+
   if booking is some(booked) and not booked.holds(@stone) { return none }
 
   start: Size = booking?.start() else @stone.steps + stone.line_gap
