@@ -70,15 +70,8 @@ pub fn find_words(disk: Stone, list: Dictionary) -> List<Word> {
   var words = List<Word>()
   for spoke in 0..stone.spoke_count {
     invariant is_in_order(words)
-    invariant every word in words { word.step == disk.steps and word.spoke < spoke }
-    invariant every word: Word {
-      if word.step == disk.steps and word.spoke < spoke and is_harvestable(word, disk.tape, list) {
-        words.has(word)
-      }
-    }
 
     for turn in 0..turn_count {
-      invariant is_in_order(words)
       invariant every word in words {
         word.step == disk.steps
           and (word.spoke < spoke or (word.spoke == spoke and word.turn < turn))

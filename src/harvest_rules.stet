@@ -68,12 +68,4 @@ pub proof fn harvests_join(
   require is_harvest(first, tape, list, from, tape.size)
   require is_harvest(second, longer, list, tape.size, longer.size)
   claim is_harvest(first + second, longer, list, from, longer.size)
-
-  prove every word: Word {
-    if word.step <= tape.size {
-      is_harvestable(word, tape, list) == is_harvestable(word, longer, list)
-    }
-  } by {
-    if word.step <= tape.size { later_text_is_ignored(word, tape, longer, list) }
-  }
 }

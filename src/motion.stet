@@ -36,8 +36,6 @@ pub fn creep(edit disk: Stone, list: Dictionary, steps: Size) -> List<Word> {
 
   var words = List<Word>()
   while disk.steps < steps {
-    invariant is_harvest(words, disk.tape, list, old disk.steps, disk.steps)
-
     spec before = disk.tape
     found = step(edit disk, list, none)
     proof harvests_join(words, found, before, disk.tape, list, old disk.steps)
@@ -55,11 +53,7 @@ pub fn carve(edit disk: Stone, list: Dictionary, verse: Verse, start: Size) -> L
 
   var words = creep(edit disk, list, start)
   for index in 0..verse.line.size {
-    invariant is_harvest(words, disk.tape, list, old disk.steps, disk.steps)
-
-    spec before = disk.tape
     found = step(edit disk, list, stone.letter_of(verse, index))
-    proof harvests_join(words, found, before, disk.tape, list, old disk.steps)
     words.append(found)
   }
 

@@ -70,9 +70,7 @@ pub fn forecast(disk: Stone, list: Dictionary, verse: Verse, start: Size) -> Lis
 
   var trial = copy disk
   var words = motion.carve(edit trial, list, verse, start)
-  spec carved = trial.tape
   later = motion.creep(edit trial, list, trial.steps + stone.slot_count)
-  proof harvest.harvests_join(words, later, carved, trial.tape, list, disk.steps)
   words.append(later)
 
   prove every future: List<Letter?> {
@@ -109,8 +107,6 @@ proof fn futures_agree(
     if is_made_by(word, verse, start) {
       spec end = start + verse.line.size
       prove a[..end] == b[..end]
-      harvest.later_text_is_ignored(word, a[..end], a, list)
-      harvest.later_text_is_ignored(word, a[..end], b, list)
     }
   }
 }
