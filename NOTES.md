@@ -9,7 +9,7 @@
   names counts as two authors.
 - **Should the wall outlast the server?** The spec doesn't ask, so a restart begins with a blank stone
   and an empty poem.
-- **Are letters beyond ASCII needed?** A line that has any is refused, and never altered to fit.
+- **Are letters beyond ASCII needed?** A line that has any is refused.
 
 ## Rules that must always hold
 1. My letters keep their order. None is changed, dropped or mixed with another line's, and they leave
@@ -22,6 +22,8 @@
 6. Looking, spinning and previewing change nothing for anyone else.
 
 ## Other rules
+- A name is 1 to 16 letters or digits. Names and lines are put in lower case, and a run of spaces in a
+  line becomes one blank. Two blanks go before a line that wasn't previewed.
 - A line's preview is also out of date once its own writer has carved another line.
 - A connection remembers its previews of the last 250 different lines. Any other line is carved as one
   that was never previewed.
