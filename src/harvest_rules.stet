@@ -69,3 +69,17 @@ pub proof fn harvests_join(
   require is_harvest(second, longer, list, tape.size, longer.size)
   claim is_harvest(first + second, longer, list, from, longer.size)
 }
+
+// The same words can be put in order in only one way.
+pub proof fn order_is_unique(a: [Word], b: [Word]) {
+  require is_in_order(a), is_in_order(b), every word: Word { a.has(word) == b.has(word) }
+  claim a == b
+
+  if a.size > 0 {
+    prove b.has(a[0]) and a.has(b[0])
+    prove a[0] == b[0]
+    order_is_unique(a[1..], b[1..])
+  } else if b.size > 0 {
+    prove a.has(b[0])
+  }
+}

@@ -46,7 +46,8 @@ pub spec fn goes_in_next(future: [Letter?], before: [Letter?], verse: Verse, sta
     and motion.is_carved(future[..start + verse.line.size], before, verse, start)
 }
 
-// **Previews.** In every such future, `words` are exactly the words that the verse makes.
+// **Previews.** In every such future, `words` are exactly the words that the verse makes, each once
+// and in the order of harvesting.
 pub spec fn foretells(
   words: [Word],
   before: [Letter?],
@@ -54,7 +55,7 @@ pub spec fn foretells(
   verse: Verse,
   start: Size,
 ) -> Bool {
-  every future: List<Letter?> {
+  harvest.is_in_order(words) and every future: List<Letter?> {
     if goes_in_next(future, before, verse, start) {
       every word: Word {
         words.has(word) == (is_made_by(word, verse, start) and is_harvestable(word, future, list))
@@ -88,6 +89,24 @@ pub fn forecast(disk: Stone, list: Dictionary, verse: Verse, start: Size) -> Lis
   }
 
   words.filter(word => is_made_by(word, verse, start))
+}
+
+// Once the line has left the rim, its words in the whole harvest are the very list that was shown.
+pub proof fn preview_comes_true(
+  shown: [Word],
+  harvested: [Word],
+  before: [Letter?],
+  future: [Letter?],
+  list: Dictionary,
+  verse: Verse,
+  start: Size,
+) {
+  require foretells(shown, before, list, verse, start), goes_in_next(future, before, verse, start)
+  require harvest.is_harvest(harvested, future, list, 0, future.size)
+  require start + verse.line.size + stone.slot_count <= future.size
+  claim harvested.filter(word => is_made_by(word, verse, start)) == shown
+
+  harvest.order_is_unique(harvested.filter(word => is_made_by(word, verse, start)), shown)
 }
 
 proof fn futures_agree(
