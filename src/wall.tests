@@ -50,6 +50,18 @@ fn Model.write(edit self, verse: Verse, start: Int, line_number: Int) {
   }
 }
 
+// The whole poem as it's printed, in stanzas of 3, 5 and 3 words.
+fn Model.poem(self) -> List<Text> {
+  var lines = List<Text>()
+  for position, sighting in @sightings {
+    if position % 11 == 0 { lines.push("({position / 11 + 1})") }
+    if position % 11 is 0 | 3 | 8 { lines.push(" ") }
+    lines[lines.size - 1].add(" {sighting.text}")
+  }
+
+  lines
+}
+
 // ## The game
 
 type Player = ann | bo | cy
@@ -129,7 +141,14 @@ fn Game.preview_and_write(edit self, verse: Verse, ticks: Int, rival: Draft?) {
   }
 }
 
-// Plays until the stone is empty again, and then holds each preview to what happened.
+// Turns every page, as a reader would.
+fn Game.read_poem(self) -> List<Text> {
+  var lines = List<Text>()
+  for first in 1..=@wall.poem.stanza_count() by 4 { lines.append(@wall.poem.page(first)) }
+  lines
+}
+
+// Plays until the stone is empty again, and then holds the poem and each preview to what happened.
 fn play(moves: [Move]) -> Game {
   var game = Game {}
   for move in moves {
@@ -142,6 +161,7 @@ fn play(moves: [Move]) -> Game {
 
   game.wait(336)
   expect game.wall.stone.slots.all(slot => slot is none)
+  expect game.read_poem() == game.model.poem()
   for number, words in game.promises {
     expect matches(words, game.model.sightings.filter(it => it.line_number == number))
   }
