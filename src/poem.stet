@@ -1,5 +1,5 @@
 // The second poem, which is the harvested words in the order that they were found.
-import shared_state { Queue, Visitor }
+import shared_state { Table, Visitor }
 import ./harvest { Word }
 import ./refusal { Refusal }
 
@@ -7,32 +7,62 @@ const line_sizes = [3, 5, 3]  // in words
 const stanza_size = line_sizes.sum()
 const stanzas_per_page = 4
 
-// When the poem is full, its oldest stanza is forgotten.
-pub type Poem { words: Queue<Word> = Queue(), forgotten_stanzas: Size = 0, max_stanzas: Size }
+pub type StanzaLimit = Size where it >= 1
 
-pub fn Poem.new(max_stanzas: Size = 10_000) -> Poem { Poem { max_stanzas } }
+// When the poem is full, its oldest stanza is forgotten.
+pub type Poem {
+  words: Table<Int, Word> = Table(),  // by position. A Queue has no claims for a proof to use.
+  pub readonly word_count: Size = 0,  // counts the words that have been forgotten too
+  forgotten_stanzas: Size = 0,
+  max_stanzas: StanzaLimit,
+  pub readonly added: ProofOnly<List<Word>> = proof_only([]),  // every word, oldest first
+}
+  claim @word_count == @added.size and @first_kept() <= @word_count
+
+  // It holds just the latest words, each in its place.
+  claim every position: Int {
+    if @first_kept() <= position < @word_count {
+      @words.get(position) == @added[position]
+    } else {
+      @words.get(position) is none
+    }
+  }
+
+  // It keeps as many stanzas as fit.
+  claim @forgotten_stanzas == max(0, (@word_count + 10) / 11 - @max_stanzas)
+
+pub fn Poem.new(max_stanzas: StanzaLimit = 10_000) -> Poem { Poem { max_stanzas } }
 
 pub fn Poem.visit_tables(edit self, edit visitor: Visitor) { @words.visit(edit visitor) }
 
-// Counts the words that have been forgotten too.
-pub fn Poem.word_count(self) -> Int { @forgotten_stanzas * stanza_size + @words.size() }
+spec fn Poem.first_kept(self) -> Int { @forgotten_stanzas * stanza_size }
 
-pub fn Poem.stanza_count(self) -> Int { @word_count().ceil_div(stanza_size) }
+pub fn Poem.stanza_count(self) -> Int { @word_count.ceil_div(stanza_size) }
 
 pub fn Poem.add(edit self, take word: Word) {
-  @words.push_back(word)
-  if @words.size() > @max_stanzas * stanza_size {
-    for _ in 0..stanza_size { @words.pop_front() }
+  claim @added == old @added + [word]
+
+  @added = proof_only(@added + [word])
+  @words.put(@word_count, word)
+  @word_count += 1
+
+  first = @forgotten_stanzas * stanza_size
+  if @word_count - first > @max_stanzas * stanza_size {
+    for position in first..first + stanza_size { @words.remove(position) }
     @forgotten_stanzas += 1
   }
 }
 
-// Those of the words at positions `from..to` that have been found and aren't forgotten.
+// Those of the words at positions `from..to` that have been found.
 fn Poem.words_between(self, from: Int, to: Int) -> List<Word> {
-  forgotten = @forgotten_stanzas * stanza_size
+  proved require @first_kept() <= from <= to
+  claim result == @added[min(from, @word_count)..min(to, @word_count)]
+
   var words = List<Word>()
   for position in from..to {
-    if @words.get(position - forgotten) is some(word) { words.push(word) }
+    invariant words == @added[min(from, @word_count)..min(position, @word_count)]
+
+    if @words.get(position) is some(word) { words.push(word) }
   }
 
   words
@@ -40,6 +70,8 @@ fn Poem.words_between(self, from: Int, to: Int) -> List<Word> {
 
 // Stanzas are numbered from 1, and the last may be unfinished.
 fn Poem.stanza(self, number: Int) -> List<Text> {
+  proved require number > @forgotten_stanzas
+
   var lines: List<Text> = ["({number})"], position = (number - 1) * stanza_size
   for size in line_sizes {
     words = @words_between(position, position + size)

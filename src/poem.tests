@@ -1,7 +1,7 @@
 import ./stone { Letter }
 
 // Its words are the numbers from 1 to `size`.
-fn counting_poem(size: Int, max_stanzas: Size = 100) -> Poem {
+fn counting_poem(size: Int, max_stanzas: StanzaLimit = 100) -> Poem {
   var poem = Poem.new(max_stanzas)
   for number in 1..=size {
     letters = "{number}".bytes.map(glyph => Letter { glyph, author: "ann" })

@@ -187,7 +187,7 @@ fn show(title: Str, draw: pure fn(Wall) -> List<Text>) -> Text {
 
 fn read_poem(from: Int?) -> Text {
   shared_state.read(Shared, wall => {
-    words = count_words(wall.poem.word_count())
+    words = count_words(wall.poem.word_count)
     stanzas = wall.poem.stanza_count().with_noun("stanza", "stanzas")
     ok("the poem has {words} in {stanzas}", wall.poem.page(from))
   })

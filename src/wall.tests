@@ -102,7 +102,7 @@ fn Game.compare_after(edit self, action: fn(edit Wall, edit Model)) {
   expect missed == 0
   words: List<Word> = events.filter_map(it => if it is :found(word) { word } else { none })
   expect matches(words, @model.sightings[found_before..])
-  expect @wall.poem.word_count() == @model.sightings.size
+  expect @wall.poem.word_count == @model.sightings.size
 }
 
 fn Game.wait(edit self, ticks: Int) {
