@@ -1,5 +1,5 @@
 // What has happened lately. Each watcher reads it at their own pace, so a slow one delays nobody.
-import shared_state { Queue, Visitor }
+import shared_state { Table, Visitor }
 import ./harvest { Word }
 import ./verse { Verse }
 
@@ -9,29 +9,48 @@ const max_events = 20_000
 
 pub type Event = carved(Verse) | found(Word)
 
-pub type News { latest: Queue<Event> = Queue(), pub readonly count: Size = 0 }
+pub type News {
+  latest: Table<Int, Event> = Table(),  // by position
+  pub readonly count: Size = 0,
+  pub readonly added: ProofOnly<List<Event>> = proof_only([]),  // every event, oldest first
+}
+  claim @count == @added.size
+  claim every position: Int {
+    if max(0, @count - max_events) <= position < @count {
+      @latest.get(position) == @added[position]
+    } else {
+      @latest.get(position) is none
+    }
+  }
 
 pub fn News.new() -> News { News {} }
 
 pub fn News.visit_tables(edit self, edit visitor: Visitor) { @latest.visit(edit visitor) }
 
 pub fn News.add(edit self, take event: Event) {
-  @latest.push_back(event)
+  claim @added == old @added + [event]
+
+  @added = proof_only(@added + [event])
+  @latest.put(@count, event)
+  if @count >= max_events { @latest.remove(@count - max_events) }
   @count += 1
-  if @latest.size() > max_events { @latest.pop_front() }
 }
 
 pub data Update { missed: Size, events: List<Event> }
 
 // What's next for a watcher who knows of the first `seen` events, up to `limit` of them.
 pub fn News.since(self, seen: Size, limit: Size) -> Update {
-  unseen = @count - seen
-  kept = min(unseen, @latest.size())
-  first = @latest.size() - kept
+  require seen <= @count
+  claim result.missed == max(0, @count - seen - 20_000)
+  claim result.events == @added[seen + result.missed..min(seen + result.missed + limit, @count)]
+
+  first = max(seen, @count - max_events)
   var events = List<Event>()
-  for index in first..first + min(kept, limit) {
-    events.push(@latest.get(index) else panic("the index is in range"))
+  for position in first..first + min(@count - first, limit) {
+    invariant events == @added[first..position]
+
+    events.push(@latest.get(position) else panic("the latest events are kept"))
   }
 
-  Update { missed: unseen - kept, events }
+  Update { missed: first - seen, events }
 }
