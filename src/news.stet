@@ -9,6 +9,10 @@ const max_events = 20_000
 
 pub type Event = carved(Verse) | found(Word)
 
+pub spec fn words_in(events: [Event]) -> [Word] {
+  events.filter_map(event => if event is :found(word) { word } else { none })
+}
+
 pub type News {
   latest: Table<Int, Event> = Table(),  // by position
   pub readonly count: Size = 0,

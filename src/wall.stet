@@ -3,7 +3,7 @@
 import shared_state { SharedState, Table, Tx, Visitor }
 import tasks
 import ./dictionary { Dictionary }
-import ./harvest { Word }
+import ./harvest { Word, harvests_join, is_harvest }
 import ./motion
 import ./news { News }
 import ./poem { Poem }
@@ -25,6 +25,18 @@ pub type Wall {
   pub readonly news: News = News.new(),
   writers: Table<Author, Present> = Table(),
 }
+  // **The poem** has been given every word that ever lined up, once and in order, and nothing else.
+  claim is_harvest(@poem.added, @stone.tape, @list.value, 0, @stone.steps)
+
+  // The news has told of the same words.
+  claim news.words_in(@news.added) == @poem.added
+
+  // Nothing rewrites what has been fed in, or changes the list.
+  claim every method {
+    old @stone.steps <= @stone.steps
+      and @stone.tape[..old @stone.steps] == old @stone.tape
+      and identical(@list, old @list)
+  }
 
 fn Wall.visit_tables(edit self, edit visitor: Visitor) {
   @poem.visit_tables(edit visitor)
@@ -43,14 +55,16 @@ pub fn Wall.join(edit self, author: Author) {
 
 pub fn Wall.leave(edit self, author: Author) { @writers.remove(author) }
 
-fn Wall.gather(edit self, words: [Word]) {
-  // Only true words reach the poem and the watchers.
-  proved require every word in words { harvest.is_harvestable(word, @stone.tape, @list.value) }
-  claim identical(@stone, old @stone)
+fn gather(edit gathered: Poem, edit told: News, words: [Word]) {
+  claim gathered.added == old gathered.added + words
+  claim news.words_in(told.added) == news.words_in(old told.added) + words
 
-  for word in words {
-    @poem.add(word)
-    @news.add(:found(word))
+  for done, word in words {
+    invariant gathered.added == old gathered.added + words[..done]
+    invariant news.words_in(told.added) == news.words_in(old told.added) + words[..done]
+
+    gathered.add(word)
+    told.add(:found(word))
   }
 }
 
@@ -58,7 +72,8 @@ pub fn Wall.tick(edit self, edit tx: Tx) {
   claim @stone.tape == old @stone.tape + [none]
 
   words = motion.creep(edit @stone, @list.value, @stone.steps + 1)
-  @gather(words)
+  proof harvests_join(@poem.added, words, old @stone.tape, @stone.tape, @list.value, 0)
+  gather(edit @poem, edit @news, words)
   if not words.is_empty() { tx.wake_all(news_added) }
 }
 
@@ -93,7 +108,8 @@ pub fn Wall.write(edit self, edit tx: Tx, verse: Verse, booking: Booking?) -> Pu
   start: Size = booking?.start() else @stone.steps + stone.line_gap
   words = motion.carve(edit @stone, @list.value, verse, start)
   @news.add(:carved(verse))
-  @gather(words)
+  proof harvests_join(@poem.added, words, old @stone.tape, @stone.tape, @list.value, 0)
+  gather(edit @poem, edit @news, words)
   tx.wake_all(news_added)
 
   own_words = words.filter(word => preview.is_made_by(word, verse, start))
