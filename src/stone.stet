@@ -42,14 +42,32 @@ pub spec fn in_slot(tape: [Letter?], step: Int, slot: Int) -> Letter? {
   if 0 <= index < tape.size { tape[index] } else { none }
 }
 
+// Someone other than `author` has put in a letter since the stone had taken `step` steps.
+pub spec fn has_rival(tape: [Letter?], author: Author, step: Size) -> Bool {
+  any index in step..tape.size { tape[index] is some(letter) and letter.author != author }
+}
+
 pub type Stone {
   pub readonly slots: List<Letter?> = List.filled(slot_count, none),
   pub readonly steps: Size = 0,  // how far the text has moved since the stone was new
   pub readonly tape: ProofOnly<List<Letter?>> = proof_only([]),
+  newest_author: Author? = none,  // who wrote the newest letter, even if it has left the rim
+  newest_step: Size = 0,          // when that went in
+  rival_step: Size = 0,           // when the newest letter by anyone else did
 }
   // **Order.** The groove holds just the latest entries, in order, with the newest at the hub.
   claim @slots.size == slot_count and @tape.size == @steps
   claim every slot in 0..slot_count { @slots[slot] == in_slot(@tape, @steps, slot) }
+
+  claim @rival_step <= @newest_step <= @steps
+  claim @newest_author == in_slot(@tape, @newest_step, 0)?.author
+  claim @newest_step == 0 or @newest_author is not none
+  claim every index in @newest_step..@steps { @tape[index] is none }
+  claim @rival_step == 0
+    or (@tape[@rival_step - 1] is some(letter) and letter.author != @newest_author)
+  claim every index in @rival_step..@steps {
+    if @tape[index] is some(letter) { letter.author == @newest_author }
+  }
 
 pub fn Stone.new() -> Stone { Stone {} }
 
@@ -58,9 +76,25 @@ pub fn Stone.feed(edit self, take letter: Letter?) {
   claim @tape == old @tape + [letter]
 
   @tape = proof_only(@tape + [letter])
+  if letter is some(newest) {
+    if newest.author != @newest_author {
+      @newest_author = newest.author
+      @rival_step = @newest_step
+    }
+
+    @newest_step = @steps + 1
+  }
+
   _ = @slots.pop()
   @slots.insert(0, letter)
   @steps += 1
 }
 
 pub fn Stone.at(self, spoke: Spoke, turn: Turn) -> read Letter? { @slots[slot_at(spoke, turn)] }
+
+// Whether someone else has added text, which is all that releases the wall from a preview.
+pub fn Stone.has_rival_since(self, author: Author, step: Size) -> Bool {
+  claim result == has_rival(@tape, author, step)
+
+  step < if author == @newest_author { @rival_step } else { @newest_step }
+}

@@ -25,3 +25,13 @@ test "a letter passes through every slot, and leaves at the rim" {
 
   expect stone.slots.all(slot => slot is none)
 }
+
+test "the stone knows whether someone else has added text, even once it has left the rim" {
+  var stone = Stone.new()
+  expect not stone.has_rival_since("ann", 0)
+
+  for author in ["ann", "bo", "bo"] { stone.feed(Letter { glyph: 'a', author }) }
+  for _ in 0..each(0, 400) { stone.feed(none) }
+  expect stone.has_rival_since("bo", 0) and not stone.has_rival_since("bo", 1)
+  expect stone.has_rival_since("ann", 2) and not stone.has_rival_since("ann", 3)
+}
