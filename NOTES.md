@@ -25,8 +25,10 @@
 - A name is 1 to 16 letters or digits. Names and lines are put in lower case, and a run of spaces in a
   line becomes one blank. Two blanks go before a line that wasn't previewed.
 - A line's preview is also out of date once its own writer has carved another line.
-- A connection remembers its previews of the last 250 different lines. Any other line is carved as one
-  that was never previewed.
+- Previews belong to a name, and outlast its connection until someone else adds text. A bare `write`
+  needs a preview on the same connection.
+- A name keeps its previews of the last 250 different lines. Any other line is carved as one that was
+  never previewed.
 - One address may write or preview 300 lines at once, and then one a second.
 - The poem keeps its latest 10,000 stanzas, which keep their numbers.
 - A watcher who falls 20,000 lines and words behind is told how many they missed.

@@ -242,6 +242,50 @@ test "a line whose preview is out of date gets a new one, and isn't carved" with
   })
 }
 
+fn reconnect(name: Str) {
+  close(name)
+  wait(1s)
+  join(name)
+}
+
+test "a preview comes true after its writer reconnects" with scenarios {
+  with_server(() => {
+    preview_an_ox()
+    reconnect("bo")
+    wait(1m * each(0, 12))
+    expect ask("bo", "write oo")
+      == "  ox       step 19, spoke 2, by bo, ann\nok: step 19, carved \"oo\"\n"
+  })
+}
+
+test "a writer who comes back too late gets a fresh preview" with scenarios {
+  with_server(() => {
+    preview_an_ox()
+    close("bo")
+    wait(each(13m, 400m))
+    join("bo")
+    expect ask("bo", "write oo").contains("no: the stone has moved on since your preview")
+  })
+}
+
+test "a preview keeps a place only for its own line and its own author, once" with scenarios {
+  with_server(() => {
+    preview_an_ox()
+    match each("author", "line", "twice") {
+      "author" => {
+        expect ask("ann", "write oo") == "ok: step 9, carved \"oo\"\n"
+      }
+      "line" => {
+        expect ask("bo", "write uu") == "ok: step 9, carved \"uu\"\n"
+      }
+      else => {
+        _ = ask("bo", "write oo")
+        expect ask("bo", "write oo").contains("ok: step 23, carved \"oo\"")
+      }
+    }
+  })
+}
+
 test "of those who preview together and then write at once, one gets the place" with scenarios {
   with_server(() => {
     names = ["ann", "bo", "cy"]
@@ -311,7 +355,7 @@ test "a flood of lines is slowed, even if it reconnects" with scenarios {
   })
 }
 
-test "a connection remembers its last 250 previews" with scenarios {
+test "a name keeps its last 250 previews" with scenarios {
   with_server(() => {
     join("ann")
     _ = write_bytes("ann", List.filled_by(251, i => "preview {i}\n").join(""), 1s)

@@ -6,16 +6,15 @@ import server/listener
 import server/rate
 import ./command { Command }
 import ./picture
-import ./preview { Booking, ticks_to_decide }
+import ./preview { ticks_to_decide }
 import ./refusal { Refusal }
 import ./stone { Spoke, spoke_count }
 import ./verse { Author, Line, Verse }
 import ./view
-import ./wall { Preview, Shared, Wall }
+import ./wall { Preview, Push, Shared, Wall }
 
 const max_line_size = 1024
 const max_news_per_send = 100
-const max_bookings = 250  // for each connection
 
 // Writes and previews from one address. It's far above what people type, and stops a flood from
 // washing out the poem.
@@ -39,7 +38,6 @@ fn leave(name: Author) { shared_state.change(Shared, (wall, _) => wall.leave(nam
 type Session {
   source: u64,  // stands for the client's address
   writer: Writer? = none,
-  bookings: Map<Line, Booking> = Map(),  // for the lines that were previewed, oldest first
   last_previewed: Line? = none,
   top: Spoke = 0,           // the spoke that points up in this player's view
   news_seen: Size? = none,  // none unless they're watching
@@ -133,41 +131,30 @@ fn Session.sign(self, line: Line) -> Verse {
 
 fn count_words(count: Int) -> Text { count.with_noun("word", "words") }
 
-fn Session.forget_booking(edit self, line: Line) { @bookings.retain((other, _) => other != line) }
-
-// Returns a reply's body and the rest of its last line.
-fn Session.book(edit self, verse: Verse) -> (List<Text>, Text) {
-  Preview { booking, words } = shared_state.read(Shared, wall => wall.preview(verse))
-
-  @forget_booking(verse.line)
-  if @bookings.size >= max_bookings { @forget_booking(@bookings.keys()[0]) }
-  @bookings[verse.line] = booking
-  @last_previewed = verse.line
-
-  summary = "it would make {count_words(words.size)} if you `write` within {ticks_to_decide} ticks"
-  (words.map(view.word), summary)
+fn summary(shown: Preview) -> Text {
+  "it would make {count_words(shown.words.size)} if you `write` within {ticks_to_decide} ticks"
 }
 
 fn Session.preview(edit self, line: Line) -> Text {
-  (words, summary) = @book(@sign(line))
-  ok(summary, words)
+  verse = @sign(line)
+  shown = shared_state.change(Shared, (wall, _) => wall.preview(verse))
+  @last_previewed = line
+  ok(summary(shown), shown.words.map(view.word))
 }
 
 fn Session.write(edit self, line: Line) -> Text {
   verse = @sign(line)
-  booking: Booking? = @bookings.get(line)
-  (outcome, step) = shared_state.change(
-    Shared,
-    (wall, tx) => (wall.write(edit tx, verse, booking), wall.stone.steps),
-  )
+  (outcome, step) =
+    shared_state.change(Shared, (wall, tx) => (wall.write(edit tx, verse), wall.stone.steps))
 
-  push = outcome else {
-    (words, summary) = @book(verse)
-    return "{indented(words)}no: the stone has moved on since your preview, and now {summary}\n"
+  @last_previewed = if outcome is :carved(_) { none } else { line }
+  match outcome {
+    :carved(push) => carved(line, step, push)
+    :out_of_date(fresh) => not_carved("the stone has moved on since your preview", fresh)
   }
+}
 
-  @forget_booking(line)
-  @last_previewed = none
+fn carved(line: Line, step: Size, push: Push) -> Text {
   hurried = if push.older_word_count == 0 {
     ""
   } else {
@@ -175,6 +162,10 @@ fn Session.write(edit self, line: Line) -> Text {
   }
 
   ok("step {step}, carved \"{line}\"{hurried}", push.own_words.map(view.word))
+}
+
+fn not_carved(reason: Str, fresh: Preview) -> Text {
+  "{indented(fresh.words.map(view.word))}no: {reason}, and now {summary(fresh)}\n"
 }
 
 fn Session.look(self) -> Text {

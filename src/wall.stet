@@ -1,6 +1,6 @@
 // The state that all connections share. A change runs on a draft, so if it fails or panics, the
 // wall stays as it was and the other connections carry on.
-import shared_state { SharedState, Table, Tx, Visitor }
+import shared_state { SharedState, Tx, Visitor }
 import tasks
 import ./dictionary { Dictionary }
 import ./harvest { Word, harvests_join, is_harvest }
@@ -8,22 +8,20 @@ import ./motion
 import ./news { News }
 import ./poem { Poem }
 import ./preview { Booking }
-import ./refusal { Refusal }
 import ./stone { Stone }
 import ./verse { Author, Verse }
+import ./writers { Writers }
 
 pub shared port Shared = SharedState<Wall>
 
 pub const news_added = tasks.Notify.new()
-
-data Present {}
 
 pub type Wall {
   list: Frozen<Dictionary>,  // frozen, so that a change doesn't copy it
   pub readonly stone: Stone = Stone.new(),
   pub readonly poem: Poem = Poem.new(),
   pub readonly news: News = News.new(),
-  writers: Table<Author, Present> = Table(),
+  writers: Writers = Writers.new(),
 }
   // **The poem** has been given every word that ever lined up, once and in order, and nothing else.
   claim is_harvest(@poem.added, @stone.tape, @list.value, 0, @stone.steps)
@@ -41,19 +39,16 @@ pub type Wall {
 fn Wall.visit_tables(edit self, edit visitor: Visitor) {
   @poem.visit_tables(edit visitor)
   @news.visit_tables(edit visitor)
-  @writers.visit(edit visitor)
+  @writers.visit_tables(edit visitor)
 }
 
 pub fn new(take list: Dictionary) -> SharedState<Wall> {
   shared_state.new(Wall { list: Frozen.of(list) }, Wall.visit_tables)
 }
 
-pub fn Wall.join(edit self, author: Author) {
-  if @writers.has(author) { fail Refusal.name_taken }
-  @writers.put(author, Present {})
-}
+pub fn Wall.join(edit self, author: Author) { @writers.join(author) }
 
-pub fn Wall.leave(edit self, author: Author) { @writers.remove(author) }
+pub fn Wall.leave(edit self, author: Author) { @writers.leave(author, @stone) }
 
 fn gather(edit gathered: Poem, edit told: News, words: [Word]) {
   claim gathered.added == old gathered.added + words
@@ -79,39 +74,47 @@ pub fn Wall.tick(edit self, edit tx: Tx) {
 
 pub data Preview { booking: Booking, words: List<Word> }
 
-pub fn Wall.preview(self, verse: Verse) -> Preview {
+pub fn Wall.preview(edit self, verse: Verse) -> Preview {
   claim result.booking.made_at == @stone.steps
   claim preview.foretells(result.words, @stone.tape, @list.value, verse, result.booking.start())
 
   booking = preview.book(@stone)
+  @writers.book(verse, booking)
   Preview { booking, words: preview.forecast(@stone, @list.value, verse, booking.start()) }
 }
 
 // What lined up during a line's push. The older words were on their way, and it only hurried them.
 pub data Push { own_words: List<Word>, older_word_count: Size }
 
-// Returns none, and carves nothing, if the line was previewed and that would no longer come true.
-pub fn Wall.write(edit self, edit tx: Tx, verse: Verse, booking: Booking?) -> Push? {
-  claim (result is none) == (booking is some(booked) and not booked.holds(old @stone))
-  claim if result is none { identical(self, old self) }
-  claim if booking is none {
+// If a line was previewed and that would no longer come true, it gets a fresh preview instead.
+pub type Outcome = carved(Push) | out_of_date(Preview)
+
+pub fn Wall.write(edit self, edit tx: Tx, verse: Verse) -> Outcome {
+  spec kept = (old @writers).booking(verse)
+  claim (result is :out_of_date(_)) == (kept is some(booked) and not booked.holds(old @stone))
+  claim if result is not :carved(_) { identical(self, Wall { ..old self, writers: @writers }) }
+
+  claim if kept is none {
     motion.is_carved(@stone.tape, old @stone.tape, verse, old @stone.steps + 2)
   }
 
   // A previewed line goes in just as its preview supposed, after the tape as it was then.
-  claim if booking is some(booked) and result is not none {
+  claim if kept is some(booked) and result is :carved(_) {
     preview.goes_in_next(@stone.tape, (old @stone.tape)[..booked.made_at], verse, booked.start())
   }
 
-  if booking is some(booked) and not booked.holds(@stone) { return none }
+  booking = @writers.booking(verse)
+  if booking is some(booked) and not booked.holds(@stone) { return :out_of_date(@preview(verse)) }
 
   start: Size = booking?.start() else @stone.steps + stone.line_gap
   words = motion.carve(edit @stone, @list.value, verse, start)
+  @writers.unbook(verse)
+  @writers.release_absent(@stone)
   @news.add(:carved(verse))
   proof harvests_join(@poem.added, words, old @stone.tape, @stone.tape, @list.value, 0)
   gather(edit @poem, edit @news, words)
   tx.wake_all(news_added)
 
   own_words = words.filter(word => preview.is_made_by(word, verse, start))
-  Push { older_word_count: words.size - own_words.size, own_words }
+  :carved(Push { older_word_count: words.size - own_words.size, own_words })
 }

@@ -50,6 +50,12 @@ fn Model.write(edit self, verse: Verse, start: Int, line_number: Int) {
   }
 }
 
+// Where a line that was previewed at step `made_at` goes, or none if that's no longer possible.
+fn Model.booked_start(self, made_at: Int) -> Int? {
+  since = @tape[made_at..]
+  if since.size <= 12 and since.all(mark => mark is none) { made_at + 12 } else { none }
+}
+
 // The whole poem as it's printed, in stanzas of 3, 5 and 3 words.
 fn Model.poem(self) -> List<Text> {
   var lines = List<Text>()
@@ -71,7 +77,14 @@ type Repeats = Int where 1 <= it <= 20
 
 // A few pieces that repeat make lines that are long, and often cross in words.
 data Draft { player: Player, pieces: [Piece; 3], repeats: Repeats }
-type Move = wait(Ticks) | write(Draft) | preview(Draft, then_wait: Ticks, rival: Draft?)
+
+type Move =
+  | wait(Ticks)
+  | write(Draft)
+  | preview(Draft, then_wait: Ticks, rival: Draft?)  // and then write it
+  | ponder(Draft)                                    // preview it, and leave it for later
+  | write_pondered(choice: u8, reconnect_first: Bool)
+  | leave(Player)
 
 fn Draft.verse(self) -> Verse {
   phrase = @pieces.map(piece => if piece is :spaced { "a b" } else { piece.name }).join("")
@@ -83,10 +96,14 @@ fn matches(words: [Word], sightings: [Sighting]) -> Bool {
     == sightings.map(it => "{it.step} {it.spoke} {it.text} {it.authors}")
 }
 
+data Seen { made_at: Int, words: List<Word> }
+
 type Game {
   wall: Wall = Wall { list: Frozen.of(dictionary.parse(listed.join("\n"))) },
   model: Model = Model {},
   line_count: Int = 0,
+  here: Set<Author> = Set(),
+  pondered: Map<Verse, Seen> = Map(),      // the latest preview of each line that isn't carved yet
   promises: Map<Int, List<Word>> = Map(),  // each previewed line's number, and what was shown
 }
 
@@ -115,30 +132,69 @@ fn Game.wait(edit self, ticks: Int) {
   }
 }
 
-fn Game.write(edit self, verse: Verse, booking: Booking?, start: Int) {
+fn Game.join(edit self, author: Author) {
+  if @here.add(author) { @wall.join(author) }
+}
+
+fn Game.leave(edit self, author: Author) {
+  if @here.has(author) { @wall.leave(author) }
+  @here.retain(other => other != author)
+}
+
+fn Game.ponder(edit self, verse: Verse) {
+  @join(verse.author)
+  var words = List<Word>()
+  @compare_after((wall, _) => { words = wall.preview(verse).words })
+  @pondered[verse] = Seen { made_at: @model.tape.size, words }
+}
+
+fn Game.write(edit self, verse: Verse) {
+  @join(verse.author)
+  seen = @pondered.get(verse) else return @expect_carved(verse, @model.tape.size + 2)
+  start = @model.booked_start(seen.made_at) else return @expect_fresh_preview(verse)
+  @expect_carved(verse, start)
+  @promises[@line_count] = seen.words
+}
+
+fn Game.expect_carved(edit self, verse: Verse, start: Int) {
   var tx = Tx.for_test()
   @line_count += 1
   number = @line_count
   @compare_after((wall, model) => {
-    expect wall.write(edit tx, verse, booking) is not none
+    found_before = model.sightings.size
     model.write(verse, start, number)
+    found = model.sightings[found_before..]
+
+    :carved(push) = wall.write(edit tx, verse) else panic("the line wasn't carved")
+    expect matches(push.own_words, found.filter(it => it.line_number == number))
+    expect push.older_word_count == found.count(it => it.line_number != number)
   })
+
+  @pondered.retain((other, _) => other != verse and @here.has(other.author))
 }
 
-fn Game.write_now(edit self, verse: Verse) { @write(verse, none, @model.tape.size + 2) }
+fn Game.expect_fresh_preview(edit self, verse: Verse) {
+  var tx = Tx.for_test(), words = List<Word>()
+  @compare_after((wall, _) => {
+    :out_of_date(fresh) = wall.write(edit tx, verse) else panic("the line got no fresh preview")
+    words = fresh.words
+  })
+
+  @pondered[verse] = Seen { made_at: @model.tape.size, words }
+}
 
 fn Game.preview_and_write(edit self, verse: Verse, ticks: Int, rival: Draft?) {
-  shown = @wall.preview(verse)
-  start = @model.tape.size + 12
-  if rival is some(draft) { @write_now(draft.verse()) }
+  @ponder(verse)
+  if rival is some(draft) { @write(draft.verse()) }
   @wait(ticks)
-  if rival is none and ticks <= 12 {
-    @write(verse, shown.booking, start)
-    @promises[@line_count] = shown.words
-  } else {
-    var tx = Tx.for_test()
-    @compare_after((wall, _) => { expect wall.write(edit tx, verse, shown.booking) is none })
-  }
+  @write(verse)
+}
+
+fn Game.write_pondered(edit self, choice: u8, reconnect_first: Bool) {
+  if @pondered.is_empty() { return }
+  verse = @pondered.keys()[choice % @pondered.size]
+  if reconnect_first { @leave(verse.author) }
+  @write(verse)
 }
 
 // Turns every page, as a reader would.
@@ -154,8 +210,11 @@ fn play(moves: [Move]) -> Game {
   for move in moves {
     match move {
       :wait(ticks) => game.wait(ticks)
-      :write(draft) => game.write_now(draft.verse())
+      :write(draft) => game.write(draft.verse())
       :preview(draft, ticks, rival) => game.preview_and_write(draft.verse(), ticks, rival)
+      :ponder(draft) => game.ponder(draft.verse())
+      :write_pondered(choice, reconnect_first) => game.write_pondered(choice, reconnect_first)
+      :leave(player) => game.leave(player.name)
     }
   }
 
@@ -169,7 +228,10 @@ fn play(moves: [Move]) -> Game {
   game
 }
 
-test "the wall agrees with the model, and previews come true" (moves: [Move; 8]) { _ = play(moves) }
+test "the wall agrees with the model, and previews come true" (moves: [Move; 12]) {
+  set_time_limit(120s)
+  _ = play(moves)
+}
 
 test "they agree on a full stone, with words that reach from the hub to the rim" {
   game = play(List.filled_by(12, i => {

@@ -1,0 +1,65 @@
+// Who is here, and what each name has previewed. A preview belongs to the author and not to their
+// connection, so it's still there if they come back.
+import shared_state { Table, Visitor }
+import ./preview { Booking }
+import ./refusal { Refusal }
+import ./stone { Stone }
+import ./verse { Author, Line, Verse }
+
+const max_bookings = 250  // for each name
+
+type Writer {
+  bookings: Map<Line, Booking> = Map(),  // for the lines that were previewed, oldest first
+  left_at: Size? = none,                 // none while they're connected
+}
+
+pub type Writers { by_name: Table<Author, Writer> = Table() }
+
+pub fn Writers.new() -> Writers { Writers {} }
+
+pub fn Writers.visit_tables(edit self, edit visitor: Visitor) { @by_name.visit(edit visitor) }
+
+pub fn Writers.is_here(self, author: Author) -> Bool {
+  @by_name.get(author) is some(writer) and writer.left_at is none
+}
+
+// The place that was kept for this line by this author.
+pub fn Writers.booking(self, verse: Verse) -> Booking? {
+  (try @by_name.get(verse.author)).bookings.get(verse.line)
+}
+
+pub fn Writers.join(edit self, author: Author) {
+  if @is_here(author) { fail Refusal.name_taken }
+  writer = @by_name.get(author) else Writer {}
+  @by_name.put(author, Writer { ..writer, left_at: none })
+}
+
+pub fn Writers.leave(edit self, author: Author, disk: Stone) {
+  @by_name.put(author, Writer { ..@by_name.at(author), left_at: disk.steps })
+}
+
+fn Writer.unbook(edit self, line: Line) { @bookings.retain((other, _) => other != line) }
+
+pub fn Writers.book(edit self, verse: Verse, booking: Booking) {
+  var writer = copy @by_name.at(verse.author)
+  writer.unbook(verse.line)
+  if writer.bookings.size >= max_bookings { writer.unbook(writer.bookings.keys()[0]) }
+  writer.bookings[verse.line] = booking
+  @by_name.put(verse.author, writer)
+}
+
+// A carved line has used its booking up.
+pub fn Writers.unbook(edit self, verse: Verse) {
+  var writer = copy @by_name.at(verse.author)
+  writer.unbook(verse.line)
+  @by_name.put(verse.author, writer)
+}
+
+// Nothing is owed to those who left before someone else added text.
+pub fn Writers.release_absent(edit self, disk: Stone) {
+  for author in @by_name.keys() {
+    if @by_name.at(author).left_at is some(step) and disk.has_rival_since(author, step) {
+      @by_name.remove(author)
+    }
+  }
+}
