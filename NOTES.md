@@ -27,8 +27,9 @@
 - A line's preview is also out of date once its own writer has carved another line.
 - Previews belong to a name, and outlast its connection until someone else adds text. A bare `write`
   needs a preview on the same connection.
-- A name keeps its previews of the last 250 different lines. Any other line is carved as one that was
-  never previewed.
+- A name keeps its previews of the last 250 different lines. If one that's pushed out was made since
+  anyone else added text, then until someone does, `write` answers any line that isn't kept with a
+  fresh preview, and a second `write` carves it.
 - One address may write or preview 300 lines at once, and then one a second.
 - The poem keeps its latest 10,000 stanzas, which keep their numbers.
 - A watcher who falls 20,000 lines and words behind is told how many they missed.

@@ -4,11 +4,11 @@ import tasks
 import server/scenarios { checkpoint, close, send_sigterm, wait, write_bytes, write_bytes_until }
 
 // The ticks are a minute apart, so the text only creeps when a test waits for it.
-fn with_server(scenario: fn()) {
+fn with_server(words: Str = "ox\nfox\n", scenario: fn()) {
   scenarios.run(
     main,
     settings: ["--listen", "127.0.0.1:8090", "--words", "words.txt", "--tick", "1m"],
-    files: [("words.txt", "ox\nfox\n")],
+    files: [("words.txt", words)],
     scenario,
   )
 }
@@ -355,11 +355,50 @@ test "a flood of lines is slowed, even if it reconnects" with scenarios {
   })
 }
 
+fn preview_numbers(name: Str, count: Int) {
+  _ = write_bytes(name, List.filled_by(count, i => "preview {i}\n").join(""), 1s)
+}
+
 test "a name keeps its last 250 previews" with scenarios {
   with_server(() => {
     join("ann")
-    _ = write_bytes("ann", List.filled_by(251, i => "preview {i}\n").join(""), 1s)
-    expect ask("ann", "write 0") == "ok: step 3, carved \"0\"\n"
-    expect ask("ann", "write 1").starts_with("no: the stone has moved on")
+    preview_numbers("ann", 251)
+    expect ask("ann", "write 1") == "ok: step 13, carved \"1\"\n"
+    expect ask("ann", "write 2").starts_with("no: the stone has moved on")
+    expect ask("ann", "write 0").starts_with("no: a preview of that line may have been forgotten")
+  })
+}
+
+test "a line whose preview was forgotten gets a new one, and still makes its words" with scenarios {
+  with_server(words: "the\nsea\n", () => {
+    line = "and the rain read it aloud to the stones"
+    the = "  the      step 91, spoke 11, by bo, ann\n"
+    sea = "  sea      step 123, spoke 10, by bo, ann\n"
+    summary = "it would make 2 words if you `write` within 12 ticks\n"
+    join("ann")
+    join("bo")
+    _ = ask("ann", "write the moon is a slow wheel over the water")
+    expect ask("bo", "preview {line}") == "{the}{sea}ok: {summary}"
+
+    preview_numbers("bo", 250)
+    if each(false, true) { reconnect("bo") }
+    expect ask("bo", "write {line}")
+      == "{the}{sea}no: a preview of that line may have been forgotten, and now {summary}"
+    expect ask("bo", "write") == "{the}ok: step 93, carved \"{line}\"\n"
+    wait(30m)
+    expect ask("bo", "poem").contains("    the sea\n")
+  })
+}
+
+test "a forgotten preview slows only its own writer, until someone else writes" with scenarios {
+  with_server(() => {
+    join("ann")
+    join("bo")
+    preview_numbers("bo", 251)
+    expect ask("ann", "write a") == "ok: step 3, carved \"a\"\n"
+
+    // This pushes out a preview too, but that one was made before ann's line.
+    _ = ask("bo", "preview another")
+    expect ask("bo", "write 0") == "ok: step 6, carved \"0\"\n"
   })
 }

@@ -151,6 +151,7 @@ fn Session.write(edit self, line: Line) -> Text {
   match outcome {
     :carved(push) => carved(line, step, push)
     :out_of_date(fresh) => not_carved("the stone has moved on since your preview", fresh)
+    :maybe_forgotten(fresh) => not_carved("a preview of that line may have been forgotten", fresh)
   }
 }
 

@@ -86,15 +86,17 @@ pub fn Wall.preview(edit self, verse: Verse) -> Preview {
 // What lined up during a line's push. The older words were on their way, and it only hurried them.
 pub data Push { own_words: List<Word>, older_word_count: Size }
 
-// If a line was previewed and that would no longer come true, it gets a fresh preview instead.
-pub type Outcome = carved(Push) | out_of_date(Preview)
+// If carving a line could make its preview false, it gets a fresh preview instead.
+pub type Outcome = carved(Push) | out_of_date(Preview) | maybe_forgotten(Preview)
 
 pub fn Wall.write(edit self, edit tx: Tx, verse: Verse) -> Outcome {
   spec kept = (old @writers).booking(verse)
   claim (result is :out_of_date(_)) == (kept is some(booked) and not booked.holds(old @stone))
+  claim (result is :maybe_forgotten(_))
+    == (kept is none and (old @writers).may_have_forgotten(verse.author, old @stone))
   claim if result is not :carved(_) { identical(self, Wall { ..old self, writers: @writers }) }
 
-  claim if kept is none {
+  claim if kept is none and result is :carved(_) {
     motion.is_carved(@stone.tape, old @stone.tape, verse, old @stone.steps + 2)
   }
 
@@ -105,6 +107,9 @@ pub fn Wall.write(edit self, edit tx: Tx, verse: Verse) -> Outcome {
 
   booking = @writers.booking(verse)
   if booking is some(booked) and not booked.holds(@stone) { return :out_of_date(@preview(verse)) }
+  if booking is none and @writers.may_have_forgotten(verse.author, @stone) {
+    return :maybe_forgotten(@preview(verse))
+  }
 
   start: Size = booking?.start() else @stone.steps + stone.line_gap
   words = motion.carve(edit @stone, @list.value, verse, start)

@@ -10,6 +10,7 @@ const max_bookings = 250  // for each name
 
 type Writer {
   bookings: Map<Line, Booking> = Map(),  // for the lines that were previewed, oldest first
+  forgotten_at: Size? = none,            // when the latest preview that didn't fit there was made
   left_at: Size? = none,                 // none while they're connected
 }
 
@@ -28,6 +29,12 @@ pub fn Writers.booking(self, verse: Verse) -> Booking? {
   (try @by_name.get(verse.author)).bookings.get(verse.line)
 }
 
+// Whether this author may still be owed a preview that's no longer kept. If so, a line that has no
+// booking can't be told from that one.
+pub fn Writers.may_have_forgotten(self, author: Author, disk: Stone) -> Bool {
+  @by_name.get(author)?.forgotten_at is some(step) and not disk.has_rival_since(author, step)
+}
+
 pub fn Writers.join(edit self, author: Author) {
   if @is_here(author) { fail Refusal.name_taken }
   writer = @by_name.get(author) else Writer {}
@@ -40,10 +47,16 @@ pub fn Writers.leave(edit self, author: Author, disk: Stone) {
 
 fn Writer.unbook(edit self, line: Line) { @bookings.retain((other, _) => other != line) }
 
+fn Writer.forget_oldest(edit self) {
+  line = @bookings.keys()[0]
+  @forgotten_at = max(@forgotten_at else 0, @bookings[line].made_at)
+  @unbook(line)
+}
+
 pub fn Writers.book(edit self, verse: Verse, booking: Booking) {
   var writer = copy @by_name.at(verse.author)
   writer.unbook(verse.line)
-  if writer.bookings.size >= max_bookings { writer.unbook(writer.bookings.keys()[0]) }
+  if writer.bookings.size >= max_bookings { writer.forget_oldest() }
   writer.bookings[verse.line] = booking
   @by_name.put(verse.author, writer)
 }
