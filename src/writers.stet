@@ -14,9 +14,15 @@ type Writer {
   left_at: Size? = none,                 // none while they're connected
 }
 
-pub type Writers { by_name: Table<Author, Writer> = Table() }
+// Past `max_names`, a name is dropped as it leaves. That doesn't depend on what it previewed, so
+// that previewing has no effect on anyone else.
+pub type Writers {
+  by_name: Table<Author, Writer> = Table(),
+  dropped_at: Size? = none,  // when that last happened
+  max_names: Size,
+}
 
-pub fn Writers.new() -> Writers { Writers {} }
+pub fn Writers.new(max_names: Size = 10_000) -> Writers { Writers { max_names } }
 
 pub fn Writers.visit_tables(edit self, edit visitor: Visitor) { @by_name.visit(edit visitor) }
 
@@ -29,20 +35,30 @@ pub fn Writers.booking(self, verse: Verse) -> Booking? {
   (try @by_name.get(verse.author)).bookings.get(verse.line)
 }
 
+// A name that isn't known may be one that was dropped.
+fn Writers.forgotten_at(self, author: Author) -> Size? {
+  if @by_name.get(author) is some(writer) { writer.forgotten_at } else { @dropped_at }
+}
+
 // Whether this author may still be owed a preview that's no longer kept. If so, a line that has no
 // booking can't be told from that one.
 pub fn Writers.may_have_forgotten(self, author: Author, disk: Stone) -> Bool {
-  @by_name.get(author)?.forgotten_at is some(step) and not disk.has_rival_since(author, step)
+  @forgotten_at(author) is some(step) and not disk.has_rival_since(author, step)
 }
 
 pub fn Writers.join(edit self, author: Author) {
   if @is_here(author) { fail Refusal.name_taken }
-  writer = @by_name.get(author) else Writer {}
+  writer = @by_name.get(author) else Writer { forgotten_at: @dropped_at }
   @by_name.put(author, Writer { ..writer, left_at: none })
 }
 
 pub fn Writers.leave(edit self, author: Author, disk: Stone) {
-  @by_name.put(author, Writer { ..@by_name.at(author), left_at: disk.steps })
+  if @by_name.size() > @max_names {
+    @by_name.remove(author)
+    @dropped_at = disk.steps
+  } else {
+    @by_name.put(author, Writer { ..@by_name.at(author), left_at: disk.steps })
+  }
 }
 
 fn Writer.unbook(edit self, line: Line) { @bookings.retain((other, _) => other != line) }
