@@ -18,7 +18,11 @@ pub type Booking { pub readonly made_at: Size }
 pub fn book(disk: Stone) -> Booking { Booking { made_at: disk.steps } }
 
 // The number of steps that come before the line's first character.
-pub fn Booking.start(self) -> Size { @made_at + ticks_to_decide }
+pub fn Booking.start(self) -> Size {
+  claim result == @made_at + 12
+
+  @made_at + ticks_to_decide
+}
 
 // A booking holds until its place has gone by, or a letter goes in ahead of it.
 pub fn Booking.holds(self, disk: Stone) -> Bool {

@@ -22,12 +22,35 @@ pub type Wall {
   pub readonly poem: Poem = Poem.new(),
   pub readonly news: News = News.new(),
   writers: Writers = Writers.new(),
+
+  // The latest preview of each line by each author, unless they've carved it since. It has no
+  // limit.
+  shown: ProofOnly<SpecMap<Verse, Preview>> = proof_only(SpecMap<Verse, Preview>()),
 }
   // **The poem** has been given every word that ever lined up, once and in order, and nothing else.
   claim is_harvest(@poem.added, @stone.tape, @list.value, 0, @stone.steps)
 
   // The news has told of the same words.
   claim news.words_in(@news.added) == @poem.added
+
+  // Each preview was true of the place that it booked, and the wall still answers for it.
+  claim every verse: Verse {
+    if @shown.get(verse) is some(seen) {
+      @writers.answers_for(verse, seen.booking, @stone.tape)
+        and preview.foretells(
+          seen.words,
+          @stone.tape[..seen.booking.made_at],
+          @list.value,
+          verse,
+          seen.booking.start(),
+        )
+    } else {
+      @writers.booking(verse) is none
+    }
+  }
+
+  claim (@writers.dropped_at else 0) <= @stone.steps
+  claim every method except [preview, write] { identical(@shown, old @shown) }
 
   // Nothing rewrites what has been fed in, or changes the list.
   claim every method {
@@ -75,12 +98,15 @@ pub fn Wall.tick(edit self, edit tx: Tx) {
 pub data Preview { booking: Booking, words: List<Word> }
 
 pub fn Wall.preview(edit self, verse: Verse) -> Preview {
-  claim result.booking.made_at == @stone.steps
+  claim result.booking.made_at == @stone.steps and @writers.booking(verse) == result.booking
   claim preview.foretells(result.words, @stone.tape, @list.value, verse, result.booking.start())
+  claim identical(@shown, (old @shown).with_entry(verse, result))
 
   booking = preview.book(@stone)
+  seen = Preview { booking, words: preview.forecast(@stone, @list.value, verse, booking.start()) }
   @writers.book(verse, booking)
-  Preview { booking, words: preview.forecast(@stone, @list.value, verse, booking.start()) }
+  @shown = proof_only(@shown.with_entry(verse, seen))
+  seen
 }
 
 // What lined up during a line's push. The older words were on their way, and it only hurried them.
@@ -90,11 +116,42 @@ pub data Push { own_words: List<Word>, older_word_count: Size }
 pub type Outcome = carved(Push) | out_of_date(Preview) | maybe_forgotten(Preview)
 
 pub fn Wall.write(edit self, edit tx: Tx, verse: Verse) -> Outcome {
+  // **Previews come true.** If this author was ever shown a preview of this line, and nobody else
+  // has added text since, then it's only carved where it makes just the words of the latest one.
+  claim if result is :carved(_)
+      and (old @shown).get(verse) is some(seen)
+      and not stone.has_rival(old @stone.tape, verse.author, seen.booking.made_at) {
+    @stone.steps == seen.booking.start() + verse.line.size
+      and preview.foretells(seen.words, old @stone.tape, @list.value, verse, seen.booking.start())
+  }
+
+  claim match result {
+    :carved(_) => identical(@shown, (old @shown).without(verse))
+    :out_of_date(fresh) | :maybe_forgotten(fresh) =>
+      identical(@shown, (old @shown).with_entry(verse, fresh))
+  }
+
+  // A carved line goes in whole, and its writer is told of its own words that lined up meanwhile.
+  claim if result is :carved(push) {
+    spec start = @stone.steps - verse.line.size
+    spec found = @poem.added[old @poem.word_count..]
+    motion.is_carved(@stone.tape, old @stone.tape, verse, start)
+      and push.own_words == found.filter(word => preview.is_made_by(word, verse, start))
+      and push.own_words.size + push.older_word_count == found.size
+  }
+
+  // A fresh preview keeps its place, so the writer can go ahead.
+  claim if result is :out_of_date(fresh) | :maybe_forgotten(fresh) {
+    @writers.booking(verse) == fresh.booking and fresh.booking.holds(@stone)
+  }
+
   spec kept = (old @writers).booking(verse)
   claim (result is :out_of_date(_)) == (kept is some(booked) and not booked.holds(old @stone))
   claim (result is :maybe_forgotten(_))
     == (kept is none and (old @writers).may_have_forgotten(verse.author, old @stone))
-  claim if result is not :carved(_) { identical(self, Wall { ..old self, writers: @writers }) }
+  claim if result is not :carved(_) {
+    identical(self, Wall { ..old self, writers: @writers, shown: @shown })
+  }
 
   claim if kept is none and result is :carved(_) {
     motion.is_carved(@stone.tape, old @stone.tape, verse, old @stone.steps + 2)
@@ -113,6 +170,7 @@ pub fn Wall.write(edit self, edit tx: Tx, verse: Verse) -> Outcome {
 
   start: Size = booking?.start() else @stone.steps + stone.line_gap
   words = motion.carve(edit @stone, @list.value, verse, start)
+  @shown = proof_only(@shown.without(verse))
   @writers.unbook(verse)
   @writers.release_absent(@stone)
   @news.add(:carved(verse))
@@ -120,6 +178,7 @@ pub fn Wall.write(edit self, edit tx: Tx, verse: Verse) -> Outcome {
   gather(edit @poem, edit @news, words)
   tx.wake_all(news_added)
 
+  prove @poem.added[old @poem.word_count..] == words and start == @stone.steps - verse.line.size
   own_words = words.filter(word => preview.is_made_by(word, verse, start))
   :carved(Push { older_word_count: words.size - own_words.size, own_words })
 }

@@ -3,7 +3,7 @@
 import shared_state { Table, Visitor }
 import ./preview { Booking }
 import ./refusal { Refusal }
-import ./stone { Stone }
+import ./stone { Letter, Stone, has_rival }
 import ./verse { Author, Line, Verse }
 
 const max_bookings = 250  // for each name
@@ -18,7 +18,7 @@ type Writer {
 // that previewing has no effect on anyone else.
 pub type Writers {
   by_name: Table<Author, Writer> = Table(),
-  dropped_at: Size? = none,  // when that last happened
+  pub readonly dropped_at: Size? = none,  // when that last happened
   max_names: Size,
 }
 
@@ -46,13 +46,39 @@ pub fn Writers.may_have_forgotten(self, author: Author, disk: Stone) -> Bool {
   @forgotten_at(author) is some(step) and not disk.has_rival_since(author, step)
 }
 
+// A preview can't be lost unnoticed. Its booking is kept, or it's known that it may have been
+// forgotten, or someone else has added text since.
+pub spec fn Writers.answers_for(self, verse: Verse, booking: Booking, tape: [Letter?]) -> Bool {
+  if booking.made_at > tape.size { return false }
+  if @by_name.get(verse.author)?.left_at is some(step) and step < booking.made_at { return false }
+  if @booking(verse) is some(kept) { return kept == booking }
+  (@forgotten_at(verse.author) is some(step) and booking.made_at <= step)
+    or has_rival(tape, verse.author, booking.made_at)
+}
+
+// Since `before`, no booking has been made up or lost unnoticed, apart from the one for `changed`.
+pub spec fn Writers.follows(self, before: Writers, tape: [Letter?], changed: Verse?) -> Bool {
+  every verse: Verse {
+    if verse != changed {
+      (@booking(verse) is none or @booking(verse) == before.booking(verse))
+        and every booking: Booking {
+          if before.answers_for(verse, booking, tape) { @answers_for(verse, booking, tape) }
+        }
+    }
+  }
+}
+
 pub fn Writers.join(edit self, author: Author) {
+  claim every tape: List<Letter?> { @follows(old self, tape, changed: none) }
+
   if @is_here(author) { fail Refusal.name_taken }
   writer = @by_name.get(author) else Writer { forgotten_at: @dropped_at }
   @by_name.put(author, Writer { ..writer, left_at: none })
 }
 
 pub fn Writers.leave(edit self, author: Author, disk: Stone) {
+  claim if (old @dropped_at else 0) <= disk.steps { @follows(old self, disk.tape, changed: none) }
+
   if @by_name.size() > @max_names {
     @by_name.remove(author)
     @dropped_at = disk.steps
@@ -61,7 +87,13 @@ pub fn Writers.leave(edit self, author: Author, disk: Stone) {
   }
 }
 
-fn Writer.unbook(edit self, line: Line) { @bookings.retain((other, _) => other != line) }
+fn Writer.unbook(edit self, line: Line) {
+  claim every other: Line {
+    @bookings.get(other) == if other == line { none } else { (old @bookings).get(other) }
+  }
+
+  @bookings.retain((other, _) => other != line)
+}
 
 fn Writer.forget_oldest(edit self) {
   line = @bookings.keys()[0]
@@ -70,6 +102,10 @@ fn Writer.forget_oldest(edit self) {
 }
 
 pub fn Writers.book(edit self, verse: Verse, booking: Booking) {
+  require @is_here(verse.author)
+  claim @booking(verse) == booking
+  claim every tape: List<Letter?> { @follows(old self, tape, changed: verse) }
+
   var writer = copy @by_name.at(verse.author)
   writer.unbook(verse.line)
   if writer.bookings.size >= max_bookings { writer.forget_oldest() }
@@ -79,6 +115,9 @@ pub fn Writers.book(edit self, verse: Verse, booking: Booking) {
 
 // A carved line has used its booking up.
 pub fn Writers.unbook(edit self, verse: Verse) {
+  claim @booking(verse) is none
+  claim every tape: List<Letter?> { @follows(old self, tape, changed: verse) }
+
   var writer = copy @by_name.at(verse.author)
   writer.unbook(verse.line)
   @by_name.put(verse.author, writer)
@@ -86,7 +125,11 @@ pub fn Writers.unbook(edit self, verse: Verse) {
 
 // Nothing is owed to those who left before someone else added text.
 pub fn Writers.release_absent(edit self, disk: Stone) {
+  claim @follows(old self, disk.tape, changed: none)
+
   for author in @by_name.keys() {
+    invariant @follows(old self, disk.tape, changed: none)
+
     if @by_name.at(author).left_at is some(step) and disk.has_rival_since(author, step) {
       @by_name.remove(author)
     }
