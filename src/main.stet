@@ -12,6 +12,9 @@ import ./dictionary
 import ./talk
 import ./wall { Shared }
 
+// Every line is carved by the one function that's proved to sign it with its writer's name.
+claim never uses wall.Wall.write except [talk.Session.write]
+
 data Options is cli.Cli {
   listen: net.Address,  // where players connect
   words: cli.File,      // the words to look for, one on each line

@@ -86,6 +86,13 @@ fn no(refusal: Refusal) -> Text { "no: {refusal.message}\n" }
 fn indented(body: [Text]) -> Text { body.map(line => "  {line}\n").join("") }
 
 fn Session.run(edit self, request: Command) -> Text {
+  // Only `write` can move the text, and a command that just reads leaves the wall alone.
+  claim Wall.tick never called
+  claim if request is not :write(_) { Wall.write never called }
+  claim if succeeds and request is not :write(_) | :join(_) | :preview(_) {
+    shared_state.change never called
+  }
+
   match request {
     :join(name) => @join(name)
     :preview(line) => @preview(line)
@@ -136,6 +143,8 @@ fn summary(shown: Preview) -> Text {
 }
 
 fn Session.preview(edit self, line: Line) -> Text {
+  claim before Wall.preview(_, verse) { verse.line == line and verse.author == (old @writer)?.name }
+
   verse = @sign(line)
   shown = shared_state.change(Shared, (wall, _) => wall.preview(verse))
   @last_previewed = line
@@ -143,6 +152,10 @@ fn Session.preview(edit self, line: Line) -> Text {
 }
 
 fn Session.write(edit self, line: Line) -> Text {
+  claim before Wall.write(_, _, verse) {
+    verse.line == line and verse.author == (old @writer)?.name
+  }
+
   verse = @sign(line)
   (outcome, step) =
     shared_state.change(Shared, (wall, tx) => (wall.write(edit tx, verse), wall.stone.steps))

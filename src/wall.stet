@@ -102,6 +102,10 @@ pub fn Wall.preview(edit self, verse: Verse) -> Preview {
   claim preview.foretells(result.words, @stone.tape, @list.value, verse, result.booking.start())
   claim identical(@shown, (old @shown).with_entry(verse, result))
 
+  // **A preview changes nothing for anyone else.**
+  claim identical(self, Wall { ..old self, writers: @writers, shown: @shown })
+  claim @writers.spares_others(old @writers, verse.author)
+
   booking = preview.book(@stone)
   seen = Preview { booking, words: preview.forecast(@stone, @list.value, verse, booking.start()) }
   @writers.book(verse, booking)
@@ -151,6 +155,7 @@ pub fn Wall.write(edit self, edit tx: Tx, verse: Verse) -> Outcome {
     == (kept is none and (old @writers).may_have_forgotten(verse.author, old @stone))
   claim if result is not :carved(_) {
     identical(self, Wall { ..old self, writers: @writers, shown: @shown })
+      and @writers.spares_others(old @writers, verse.author)
   }
 
   claim if kept is none and result is :carved(_) {

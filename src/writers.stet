@@ -68,7 +68,19 @@ pub spec fn Writers.follows(self, before: Writers, tape: [Letter?], changed: Ver
   }
 }
 
+// Since `before`, nothing has changed for any other name, nor how many there are.
+pub spec fn Writers.spares_others(self, before: Writers, author: Author) -> Bool {
+  @dropped_at == before.dropped_at
+    and @max_names == before.max_names
+    and @by_name.size() == before.by_name.size()
+    and every other: Author {
+      other == author or identical(@by_name.get(other), before.by_name.get(other))
+    }
+}
+
 pub fn Writers.join(edit self, author: Author) {
+  claim fails == (old self).is_here(author) and @is_here(author)
+  claim every verse: Verse { @booking(verse) == (old self).booking(verse) }
   claim every tape: List<Letter?> { @follows(old self, tape, changed: none) }
 
   if @is_here(author) { fail Refusal.name_taken }
@@ -77,6 +89,13 @@ pub fn Writers.join(edit self, author: Author) {
 }
 
 pub fn Writers.leave(edit self, author: Author, disk: Stone) {
+  claim not @is_here(author)
+  claim every verse: Verse {
+    if verse.author != author or (old @by_name).size() <= @max_names {
+      @booking(verse) == (old self).booking(verse)
+    }
+  }
+
   claim if (old @dropped_at else 0) <= disk.steps { @follows(old self, disk.tape, changed: none) }
 
   if @by_name.size() > @max_names {
@@ -103,7 +122,15 @@ fn Writer.forget_oldest(edit self) {
 
 pub fn Writers.book(edit self, verse: Verse, booking: Booking) {
   require @is_here(verse.author)
-  claim @booking(verse) == booking
+  claim @booking(verse) == booking and @spares_others(old self, verse.author)
+
+  // Nothing is forgotten while there's room.
+  claim if (old @by_name).at(verse.author).bookings.size < 250 {
+    @forgotten_at(verse.author) == (old self).forgotten_at(verse.author) and every other: Verse {
+      other == verse or @booking(other) == (old self).booking(other)
+    }
+  }
+
   claim every tape: List<Letter?> { @follows(old self, tape, changed: verse) }
 
   var writer = copy @by_name.at(verse.author)
