@@ -84,6 +84,14 @@ test "a shutdown says goodbye, and doesn't wait for an idle player" with scenari
   })
 }
 
+test "the server won't start with a tick of no time, or with no word to find" with scenarios {
+  scenarios.run(main, autostart: false, files: [("good", "ox\n"), ("bad", "a\nlanterns\n")], () => {
+    (options, reason) = each(("good --tick 0s", "more than 0s"), ("bad", "no word of 2 to 7"))
+    outcome = scenarios.run_command("--listen 127.0.0.1:8090 --words {options}")
+    expect outcome.exit_code == 2 and outcome.stderr.contains(reason)
+  })
+}
+
 // ## Writing
 
 test "a line goes in at the hub, and each tick moves it outward" with scenarios {
@@ -297,6 +305,25 @@ test "of those who preview together and then write at once, one gets the place" 
     replies = simulate(only: [], () => tasks.map(names, name => ask(name, "write")))
     expect replies.count(reply => reply == "ok: step 16, carved \"mine\"\n") == 1
     expect replies.count(reply => reply.starts_with("no: the stone has moved on")) == 2
+  })
+}
+
+test "others who preview, spin and come and go at the same time can't spoil a preview"
+    with scenarios {
+  with_server(() => {
+    preview_an_ox()
+    connect("cy")
+    scripts = [
+      ("ann", ["preview oo", "spin", "preview box"]),
+      ("bo", ["preview another", "write oo"]),
+      ("cy", ["join cy", "preview oo", "quit"]),
+    ]
+    replies = simulate(only: [], () => tasks.map(scripts, ((name, lines)) => {
+      lines.map(line => ask(name, line))
+    }))
+
+    expect replies.all(script => script.all(reply => not reply.contains("no: ")))
+    expect replies[1][1] == "  ox       step 19, spoke 2, by bo, ann\nok: step 19, carved \"oo\"\n"
   })
 }
 

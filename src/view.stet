@@ -32,6 +32,8 @@ pub fn update(latest: Update) -> List<Text> {
   lines
 }
 
+expect update(Update { missed: 3, events: [] }) == ["you fell behind, and missed 3 of these"]
+
 fn read_spoke(disk: Stone, spoke: Spoke) -> Text {
   var glyphs = "", letters = List<Letter>()
   for turn in 0..stone.turn_count {

@@ -1,6 +1,7 @@
 // Plays generated games on a Wall and on a slow model, which is written from the spec's words and
 // calls none of the wall's code.
 import ./news { Update }
+import ./view
 
 const listed: List<Text> = ["ab", "aa", "bab", "abb", "abba", "bbaab", "aaaaaa", "abababa"]
 
@@ -54,6 +55,22 @@ fn Model.write(edit self, verse: Verse, start: Int, line_number: Int) {
 fn Model.booked_start(self, made_at: Int) -> Int? {
   since = @tape[made_at..]
   if since.size <= 12 and since.all(mark => mark is none) { made_at + 12 } else { none }
+}
+
+// What's left of each line on the stone, oldest first. A line has no two blanks in a row.
+fn Model.verses(self) -> List<Text> {
+  var lines = List<Text>(), line_number = 0
+  on_stone = @tape.last_items(336)
+  for index, slot in on_stone {
+    mark = slot else continue
+    if mark.line_number != line_number { lines.push("{mark.author}:") }
+    edit line = lines[lines.size - 1]
+    if mark.line_number != line_number or on_stone[index - 1] is none { line.add(" ") }
+    line.push(mark.glyph)
+    line_number = mark.line_number
+  }
+
+  lines
 }
 
 // The whole poem as it's printed, in stanzas of 3, 5 and 3 words.
@@ -216,6 +233,8 @@ fn play(moves: [Move]) -> Game {
       :write_pondered(choice, reconnect_first) => game.write_pondered(choice, reconnect_first)
       :leave(player) => game.leave(player.name)
     }
+
+    expect view.verses(game.wall.stone) == game.model.verses()
   }
 
   game.wait(336)
