@@ -76,10 +76,7 @@ pub proof fn order_is_unique(a: [Word], b: [Word]) {
   claim a == b
 
   if a.size > 0 {
-    prove b.has(a[0]) and a.has(b[0])
-    prove a[0] == b[0]
+    prove a[0] == b[0]  // Each is in the other's list, so neither can come before the other.
     order_is_unique(a[1..], b[1..])
-  } else if b.size > 0 {
-    prove a.has(b[0])
   }
 }

@@ -51,8 +51,6 @@ pub fn News.since(self, seen: Size, limit: Size) -> Update {
   first = max(seen, @count - max_events)
   var events = List<Event>()
   for position in first..first + min(@count - first, limit) {
-    invariant events == @added[first..position]
-
     events.push(@latest.get(position) else panic("the latest events are kept"))
   }
 

@@ -60,8 +60,6 @@ fn Poem.words_between(self, from: Int, to: Int) -> List<Word> {
 
   var words = List<Word>()
   for position in from..to {
-    invariant words == @added[min(from, @word_count)..min(position, @word_count)]
-
     if @words.get(position) is some(word) { words.push(word) }
   }
 

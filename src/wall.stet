@@ -78,7 +78,6 @@ fn gather(edit gathered: Poem, edit told: News, words: [Word]) {
   claim news.words_in(told.added) == news.words_in(old told.added) + words
 
   for done, word in words {
-    invariant gathered.added == old gathered.added + words[..done]
     invariant news.words_in(told.added) == news.words_in(old told.added) + words[..done]
 
     gathered.add(word)

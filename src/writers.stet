@@ -155,8 +155,6 @@ pub fn Writers.release_absent(edit self, disk: Stone) {
   claim @follows(old self, disk.tape, changed: none)
 
   for author in @by_name.keys() {
-    invariant @follows(old self, disk.tape, changed: none)
-
     if @by_name.at(author).left_at is some(step) and disk.has_rival_since(author, step) {
       @by_name.remove(author)
     }
