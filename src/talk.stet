@@ -93,6 +93,12 @@ fn Session.run(edit self, request: Command) -> Text {
     shared_state.change never called
   }
 
+  // The line that's previewed or written is the one that was sent.
+  claim before Session.preview(_, line) { request == :preview(line) }
+  claim before Session.write(_, line) {
+    request is :write(given) and line == (given else old @last_previewed)
+  }
+
   match request {
     :join(name) => @join(name)
     :preview(line) => @preview(line)

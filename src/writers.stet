@@ -43,6 +43,8 @@ fn Writers.forgotten_at(self, author: Author) -> Size? {
 // Whether this author may still be owed a preview that's no longer kept. If so, a line that has no
 // booking can't be told from that one.
 pub fn Writers.may_have_forgotten(self, author: Author, disk: Stone) -> Bool {
+  claim result == (@forgotten_at(author) is some(step) and not has_rival(disk.tape, author, step))
+
   @forgotten_at(author) is some(step) and not disk.has_rival_since(author, step)
 }
 
