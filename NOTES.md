@@ -4,11 +4,14 @@
 - **How long should a preview last?** The text creeps every tick and leaves at the rim, so no preview
   can stay true forever, even if nobody writes. Here a preview books a place for its line a few ticks
   ahead, and the line goes exactly there. If the writer is too late, or another line went in first,
-  nothing is carved and they get a fresh preview.
+  nothing is carved and they get a fresh preview. Memory is bounded, so the same happens if the preview
+  may have been forgotten.
 - **Who is an author?** The spec has no accounts, so an author is a name. One person who takes two
   names counts as two authors.
 - **Should the wall outlast the server?** The spec doesn't ask, so a restart begins with a blank stone
-  and an empty poem.
+  and an empty poem, and knows of no earlier preview.
+- **May players at one address slow each other?** Previews count toward the address's pace, so one
+  player's flood can make another there wait a second. Rule 6 is taken to be about the wall alone.
 - **Are letters beyond ASCII needed?** A line that has any is refused.
 
 ## Rules that must always hold
