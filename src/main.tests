@@ -250,6 +250,18 @@ test "a line whose preview is out of date gets a new one, and isn't carved" with
   })
 }
 
+test "a bare write doesn't carve an old draft when the new one was refused" with scenarios {
+  with_server(() => {
+    join("ann")
+    _ = ask("ann", "preview a first draft")
+    expect ask("ann", "preview it’s better now").starts_with("no: the stone takes only")
+    expect ask("ann", "write") == "no: give a line, or `preview` one first\n"
+
+    // The old draft still has its place, if it's asked for by name.
+    expect ask("ann", "write a first draft") == "ok: step 25, carved \"a first draft\"\n"
+  })
+}
+
 fn reconnect(name: Str) {
   close(name)
   wait(1s)
