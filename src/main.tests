@@ -262,6 +262,40 @@ test "a bare write doesn't carve an old draft when the new one was refused" with
   })
 }
 
+// Sends the same line many times at once, and returns the replies.
+fn flood(connection: Str, line: Str, count: Int) -> Text {
+  write_bytes(connection, "{line}\n".repeat(count), 1s).bytes().utf8_lossy()
+}
+
+test "a bare write never means an earlier line than the last one that was offered" with scenarios {
+  with_server(() => {
+    preview_an_ox()
+    verb = each("preview", "write")
+    line = each("a".repeat(61), "a".repeat(5000), "zoë", "too fast")
+    if line == "too fast" { _ = flood("ann", "{verb} a", 301) }
+    expect ask("bo", "{verb} {line}").starts_with("no: ")
+
+    wait(1s)
+    expect ask("bo", "write") == "no: give a line, or `preview` one first\n"
+  })
+}
+
+test "a mistake that offers no other line leaves a bare write its meaning" with scenarios {
+  with_server(() => {
+    preview_an_ox()
+    mistake = each("wirte", "poem 9", "spin x", "join cy", "write")
+    if mistake == "write" { _ = flood("ann", "write a", 301) }
+    expect ask("bo", mistake).starts_with("no: ")
+
+    wait(2s)
+    if mistake == "write" {
+      expect ask("bo", "write").contains("no: the stone has moved on")
+    }
+
+    expect ask("bo", "write").contains("carved \"oo\"")
+  })
+}
+
 fn reconnect(name: Str) {
   close(name)
   wait(1s)
