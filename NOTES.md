@@ -29,7 +29,7 @@
   line becomes one blank. Two blanks go before a line that wasn't previewed.
 - A line's preview is also out of date once its own writer has carved another line.
 - Previews belong to a name, and outlast its connection until someone else adds text. A bare `write`
-  needs a preview on the same connection.
+  needs a preview on the same connection, with no other line offered since, even one that was refused.
 - A name keeps its previews of the last 250 different lines. If one that's pushed out was made since
   anyone else added text, then until someone does, `write` answers any line that isn't kept with a
   fresh preview, and a second `write` carves it.

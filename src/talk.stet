@@ -38,9 +38,9 @@ fn leave(name: Author) { shared_state.change(Shared, (wall, _) => wall.leave(nam
 type Session {
   source: u64,  // stands for the client's address
   writer: Writer? = none,
-  last_previewed: Line? = none,
-  top: Spoke = 0,           // the spoke that points up in this player's view
-  news_seen: Size? = none,  // none unless they're watching
+  last_previewed: Line? = none,  // what a bare `write` means, until any other line is offered
+  top: Spoke = 0,                // the spoke that points up in this player's view
+  news_seen: Size? = none,       // none unless they're watching
   has_quit: Bool = false,
 }
 
@@ -52,19 +52,19 @@ pub fn handle_connection(edit connection: listener.Connection) {
     connection.mark_idle()
     line = session.next_line(edit connection) else continue
     if line.trim().is_empty() { continue }
-    reply = session.run(command.parse(line)) catch refusal { no(refusal) }
+    reply = session.run(command.parse(line)) catch refusal { session.refuse(refusal) }
     connection.send(reply)
   }
 }
 
 // Waits for a line, or returns none if there's something else to do first.
-fn Session.next_line(self, edit connection: listener.Connection) -> List<u8>? {
+fn Session.next_line(edit self, edit connection: listener.Connection) -> List<u8>? {
   {
     seen = @news_seen else return connection.read_line(max_line_size)
     connection.read_line_or(max_line_size, wall.news_added, () => news_count() > seen)
   } catch :too_long {
     connection.skip_line()
-    connection.send(no(:too_long))
+    connection.send(@refuse(:too_long))
     none
   }
 }
@@ -81,7 +81,11 @@ fn Session.take_news(edit self) -> Text {
 // A reply's body is indented, so that nothing a player writes can pass for its last line.
 fn ok(summary: Str, body: [Text] = []) -> Text { "{indented(body)}ok: {summary}\n" }
 
-fn no(refusal: Refusal) -> Text { "no: {refusal.message}\n" }
+fn Session.refuse(edit self, refusal: Refusal) -> Text {
+  // A line that couldn't be read was still offered in place of the last one.
+  if refusal is :too_long | :not_ascii | :bad_line { @last_previewed = none }
+  "no: {refusal.message}\n"
+}
 
 fn indented(body: [Text]) -> Text { body.map(line => "  {line}\n").join("") }
 
@@ -136,7 +140,8 @@ fn Session.join(edit self, name: Author) -> Text {
 }
 
 // Every line that's written or previewed comes through here, once.
-fn Session.sign(self, line: Line) -> Verse {
+fn Session.sign(edit self, line: Line) -> Verse {
+  if line != @last_previewed { @last_previewed = none }
   author = @writer?.name else fail Refusal.not_joined
   if not rate.spend(pace, "{@source}", 1) { fail Refusal.too_fast }
   Verse { author, line }
