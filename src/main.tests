@@ -428,6 +428,14 @@ test "a flood of lines is slowed, even if it reconnects" with scenarios {
   })
 }
 
+test "a neighbor who keeps previewing can't stop a line from being written" with scenarios {
+  with_server(() => {
+    preview_an_ox()
+    _ = flood("ann", "preview a", 301)
+    expect ask("bo", "write").contains("carved \"oo\"")
+  })
+}
+
 fn preview_numbers(name: Str, count: Int) {
   _ = write_bytes(name, List.filled_by(count, i => "preview {i}\n").join(""), 1s)
 }
