@@ -2,6 +2,7 @@
 // race can be repeated.
 import tasks
 import server/scenarios { checkpoint, close, send_sigterm, wait, write_bytes, write_bytes_until }
+import ./command
 
 // The ticks are a minute apart, so the text only creeps when a test waits for it.
 fn with_server(words: Str = "ox\nfox\n", scenario: fn()) {
@@ -433,6 +434,17 @@ test "a neighbor who keeps previewing can't stop a line from being written" with
     preview_an_ox()
     _ = flood("ann", "preview a", 301)
     expect ask("bo", "write").contains("carved \"oo\"")
+  })
+}
+
+// The commands come from `help`, so that a new one is tried too.
+test "no flood from a neighbor who adds no text changes what a write does" with scenarios {
+  with_server(() => {
+    preview_an_ox()
+    verbs = command.help.map(line => line.cut(' ').0).filter(verb => verb != "write")
+    _ = flood("ann", "{each(verbs)}{each("", " 1")}", 310)
+    expect ask("bo", "write")
+      == "  ox       step 19, spoke 2, by bo, ann\nok: step 19, carved \"oo\"\n"
   })
 }
 
