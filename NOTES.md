@@ -10,8 +10,10 @@
   names counts as two authors.
 - **Should the wall outlast the server?** The spec doesn't ask, so a restart begins with a blank stone
   and an empty poem, and knows of no earlier preview.
-- **May players at one address slow each other?** Previews count toward the address's pace, so one
-  player's flood can make another there wait a second. Rule 6 is taken to be about the wall alone.
+- **May players at one address slow each other?** They share its pace, since a name or a connection
+  costs nothing to change. For as long as one player there floods with previews, the others' previews
+  are refused, and likewise for writes. A pace for each connection would end that, but a flood could
+  then get round it by reconnecting.
 - **Are letters beyond ASCII needed?** A line that has any is refused.
 
 ## Rules that must always hold
@@ -22,7 +24,8 @@
 4. No such word is missed, or harvested twice.
 5. The words that my preview showed are exactly the words that my line makes, unless someone else
    adds text first. A word is made by the line that gave it its newest letter.
-6. Looking, spinning and previewing change nothing for anyone else.
+6. Looking, spinning and previewing change nothing for anyone else. The limits on previews are shared,
+   but a preview never uses up what a write needs.
 
 ## Other rules
 - A name is 1 to 16 letters or digits. Names and lines are put in lower case, and a run of spaces in a
@@ -36,6 +39,6 @@
 - The wall keeps 10,000 names, counting those who have left since anyone else added text. Past that, a
   name is dropped as it leaves. Until someone else adds text, any name that then joins and isn't known
   is treated as one whose preview was pushed out.
-- One address may write or preview 300 lines at once, and then one a second.
+- One address may write 300 lines at once, and then one a second. It may preview as many again.
 - The poem keeps its latest 10,000 stanzas, which keep their numbers.
 - A watcher who falls 20,000 lines and words behind is told how many they missed.

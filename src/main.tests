@@ -417,15 +417,15 @@ test "news doesn't spoil a command that's half typed" with scenarios {
 test "a flood of lines is slowed, even if it reconnects" with scenarios {
   with_server(() => {
     join("ann")
-    flood = "write a\npreview b\n".repeat(150) + "write c\n"
-    replies = write_bytes("ann", flood, 1s).bytes().utf8_lossy()
+    verb = each("write", "preview")
+    replies = flood("ann", "{verb} a", 301)
     expect replies.count("ok: ") == 300
     expect replies.ends_with("no: the chisel needs a rest, so wait a second\n")
 
     join("bo")
-    expect ask("bo", "write d").starts_with("no: the chisel")
+    expect ask("bo", "{verb} d").starts_with("no: the chisel")
     wait(1s)
-    expect ask("bo", "write d").starts_with("ok: ")
+    expect ask("bo", "{verb} d").starts_with("ok: ")
   })
 }
 

@@ -16,9 +16,12 @@ import ./wall { Preview, Push, Shared, Wall }
 const max_line_size = 1024
 const max_news_per_send = 100
 
-// Writes and previews from one address. It's far above what people type, and stops a flood from
-// washing out the poem.
-const pace = rate.Rate { name: "lines", n: 60, per: 1m, burst: 300 }
+// Writes from one address. It's far above what people type, and stops a flood from washing out the
+// poem.
+const write_pace = rate.Rate { name: "writes", n: 60, per: 1m, burst: 300 }
+
+// Previews are counted apart, so that they can't hold up anyone's line.
+const preview_pace = rate.Rate { ..write_pace, name: "previews" }
 
 pub const options: listener.Options = listener.Options {
   idle_timeout: forever,  // A poet may think for hours. TCP keepalive drops a dead connection.
@@ -140,7 +143,7 @@ fn Session.join(edit self, name: Author) -> Text {
 }
 
 // Every line that's written or previewed comes through here, once.
-fn Session.sign(edit self, line: Line) -> Verse {
+fn Session.sign(edit self, line: Line, pace: rate.Rate) -> Verse {
   if line != @last_previewed { @last_previewed = none }
   author = @writer?.name else fail Refusal.not_joined
   if not rate.spend(pace, "{@source}", 1) { fail Refusal.too_fast }
@@ -156,7 +159,7 @@ fn summary(shown: Preview) -> Text {
 fn Session.preview(edit self, line: Line) -> Text {
   claim before Wall.preview(_, verse) { verse.line == line and verse.author == (old @writer)?.name }
 
-  verse = @sign(line)
+  verse = @sign(line, preview_pace)
   shown = shared_state.change(Shared, (wall, _) => wall.preview(verse))
   @last_previewed = line
   ok(summary(shown), shown.words.map(view.word))
@@ -167,7 +170,7 @@ fn Session.write(edit self, line: Line) -> Text {
     verse.line == line and verse.author == (old @writer)?.name
   }
 
-  verse = @sign(line)
+  verse = @sign(line, write_pace)
   (outcome, step) =
     shared_state.change(Shared, (wall, tx) => (wall.write(edit tx, verse), wall.stone.steps))
 
