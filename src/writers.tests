@@ -39,3 +39,16 @@ test "a name that has left is kept until someone else adds text" {
   writers.release_absent(disk)
   expect writers.by_name.keys() == ["ann"]
 }
+
+test "a crowd that only joins and leaves holds back nobody's line" {
+  var writers = Writers.new()
+  disk = Stone.new()
+  for number in 0..=10_000 {
+    writers.join("guest{number}")
+    writers.leave("guest{number}", disk)
+  }
+
+  expect not writers.may_have_forgotten("ann", disk)
+  writers.drop_in("bo", disk)
+  expect writers.booking(Verse { author: "bo", line: "moth" }) is not none
+}
