@@ -52,3 +52,42 @@ test "a crowd that only joins and leaves holds back nobody's line" {
   writers.drop_in("bo", disk)
   expect writers.booking(Verse { author: "bo", line: "moth" }) is not none
 }
+
+type Player = ann | bo | cy
+type Room = Int where 0 <= it <= 3
+type Move = join_or_leave | preview | write
+
+fn Writers.play(edit self, move: Move, verse: Verse, disk: Stone) {
+  if not @is_here(verse.author) { return @join(verse.author) }
+  match move {
+    :join_or_leave => @leave(verse.author, disk)
+    :preview => @book(verse, preview.book(disk))
+    :write => {
+      @unbook(verse)
+      @release_absent(disk)
+    }
+  }
+}
+
+test "a visitor who previews nothing makes no difference to the players" (
+  room: Room,
+  moves: [(Player, Move); 20],
+) {
+  var quiet = Writers.new(room), visited = Writers.new(room), disk = Stone.new()
+  for number, (player, move) in moves {
+    visited.join("guest{number}")
+    visited.leave("guest{number}", disk)
+
+    verse = Verse { author: player.name, line: "a" }
+    disk.feed(if move is :write { stone.letter_of(verse, 0) } else { none })
+    quiet.play(move, verse, disk)
+    visited.play(move, verse, disk)
+
+    for other in Player.all {
+      line = Verse { author: other.name, line: "a" }
+      expect visited.booking(line) == quiet.booking(line)
+      expect visited.may_have_forgotten(other.name, disk)
+        == quiet.may_have_forgotten(other.name, disk)
+    }
+  }
+}
