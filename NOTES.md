@@ -36,9 +36,10 @@
 - A name keeps its previews of the last 250 different lines. If one that's pushed out was made since
   anyone else added text, then until someone does, `write` answers any line that isn't kept with a
   fresh preview, and a second `write` carves it.
-- The wall keeps 10,000 names, counting those who have left since anyone else added text. Past that, a
-  name is dropped as it leaves. Until someone else adds text, any name that then joins and isn't known
-  is treated as one whose preview was pushed out.
+- The wall keeps 10,000 names, counting those who are here and those who have left previews behind
+  since anyone else added text. Past that, a name with previews is dropped as it leaves. Until someone
+  else adds text, any name that then joins and isn't known is treated as one whose preview was pushed
+  out.
 - One address may write 300 lines at once, and then one a second. It may preview as many again.
 - The poem keeps its latest 10,000 stanzas, which keep their numbers.
 - A watcher who falls 20,000 lines and words behind is told how many they missed.

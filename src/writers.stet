@@ -14,8 +14,7 @@ type Writer {
   left_at: Size? = none,                 // none while they're connected
 }
 
-// Past `max_names`, a name is dropped as it leaves. That doesn't depend on what it previewed, so
-// that previewing has no effect on anyone else.
+// Past `max_names`, a name is dropped as it leaves, even if it has previews.
 pub type Writers {
   by_name: Table<Author, Writer> = Table(),
   pub readonly dropped_at: Size? = none,  // when that last happened
@@ -100,11 +99,14 @@ pub fn Writers.leave(edit self, author: Author, disk: Stone) {
 
   claim if (old @dropped_at else 0) <= disk.steps { @follows(old self, disk.tape, changed: none) }
 
-  if @by_name.size() > @max_names {
+  writer = @by_name.get(author) else return  // A cleanup may run twice.
+  if writer.bookings.is_empty() and writer.forgotten_at == @dropped_at {
+    @by_name.remove(author)  // Joining again would make the same row.
+  } else if @by_name.size() > @max_names {
     @by_name.remove(author)
     @dropped_at = disk.steps
   } else {
-    @by_name.put(author, Writer { ..@by_name.at(author), left_at: disk.steps })
+    @by_name.put(author, Writer { ..writer, left_at: disk.steps })
   }
 }
 
