@@ -1,30 +1,7 @@
 // Tries the built server, for what a simulation can't show: real sockets, speed and memory.
-//
-// It runs in an empty folder, with the program's path in PROGRAM and a free port in PORT.
-import exec
 import io
 import net
-import settings
-import unix
-
-// Reads up to the end of one reply.
-fn read_reply(client: net.Conn) -> Text {
-  var text = ""
-  loop {
-    text.add((client.next() else panic("the server hung up after: {text}")).utf8_lossy())
-    (before, after) = (text.strip_suffix("\n") else continue).cut_last('\n')
-    last = after else before
-    if last.starts_with("ok: ") or last.starts_with("no: ") { return text }
-  }
-}
-
-// Sends a command that has to succeed, and returns its reply.
-fn ask(client: net.Conn, line: Str) -> Text {
-  client.add("{line}\n".bytes)
-  reply = read_reply(client)
-  if reply.lines().any(it => it.starts_with("no: ")) { panic("`{line}` was refused: {reply}") }
-  reply
-}
+import ./harness { ask, read_reply }
 
 // Half a million words, among them every run of a's. So a stone full of a's has a word nearly
 // everywhere that one can be.
@@ -47,27 +24,11 @@ fn write_longest_lines(writers: [net.Conn]) {
 }
 
 fn main() {
-  program = Env.get("PROGRAM") else panic("PROGRAM isn't set")
-  port = settings.port("PORT") else panic("PORT isn't set")
   io.save("words.txt", largest_word_list())
-  command = exec.any_program(program, [
-    "--listen",
-    "127.0.0.1:{port}",
-    "--words",
-    "words.txt",
-    "--tick",
-    "1h",
-  ])
-  :started(server) = exec.start(command, exec.Start { output: :pipe, error: :inherit })
-    else panic("the server didn't start")
-  if Exec.stream(server, :output)?.next() is none { panic("the server didn't start") }
+  server = harness.start(tick: "1h", memory: "1G")
 
   var clients = List<net.Conn>()
-  for _ in 0..100 { clients.push(net.connect("127.0.0.1", port)) }
-  for i, client in clients {
-    _ = read_reply(client)
-    _ = ask(client, "join writer{i}")
-  }
+  for i in 0..100 { clients.push(harness.join("writer{i}")) }
 
   // The watchers read nothing, and mustn't hold up the others.
   for client in clients[50..] { _ = ask(client, "watch") }
@@ -79,9 +40,5 @@ fn main() {
   clients[0].add("poem 1\n".bytes)
   if not read_reply(clients[0]).starts_with("no: ") { panic("the poem should have filled up") }
 
-  // On Windows, :term is a kill.
-  stopped = exec.stop(server, :term, 10s)
-  if stopped is not :exited(0) and Process.system() is not :windows {
-    panic("the server didn't stop cleanly")
-  }
+  harness.stop(server)
 }

@@ -1,0 +1,64 @@
+// What the scripts share. Each runs in an empty folder, with the program's path in PROGRAM and a
+// free port in PORT.
+import exec
+import net
+import settings
+import unix
+
+fn server_port() -> net.Port { settings.port("PORT") else panic("PORT isn't set") }
+
+// Starts the server on the list in words.txt, and waits until it's listening.
+pub fn start(tick: Literal, memory: Setting) -> exec.Child {
+  program = Env.get("PROGRAM") else panic("PROGRAM isn't set")
+  command = exec.any_program(program, [
+    "--listen",
+    "127.0.0.1:{server_port()}",
+    "--words",
+    "words.txt",
+    "--tick",
+    tick,
+  ])
+  limit = exec.EnvVar { name: "STET_MEMORY", value: memory }
+  :started(server) = exec.start(command, exec.Start {
+    output: :pipe,
+    error: :inherit,
+    settings: [limit],
+  }) else panic("the server didn't start")
+
+  if Exec.stream(server, :output)?.next() is none { panic("the server didn't start") }
+  server
+}
+
+pub fn stop(server: exec.Child) {
+  // On Windows, :term is a kill.
+  stopped = exec.stop(server, :term, 10s)
+  if stopped is not :exited(0) and Process.system() is not :windows {
+    panic("the server didn't stop cleanly")
+  }
+}
+
+// Reads up to the end of one reply.
+pub fn read_reply(client: net.Conn) -> Text {
+  var text = ""
+  loop {
+    text.add((client.next() else panic("the server hung up after: {text}")).utf8_lossy())
+    (before, after) = (text.strip_suffix("\n") else continue).cut_last('\n')
+    last = after else before
+    if last.starts_with("ok: ") or last.starts_with("no: ") { return text }
+  }
+}
+
+// Sends a command that has to succeed, and returns its reply.
+pub fn ask(client: net.Conn, line: Str) -> Text {
+  client.add("{line}\n".bytes)
+  reply = read_reply(client)
+  if reply.lines().any(it => it.starts_with("no: ")) { panic("`{line}` was refused: {reply}") }
+  reply
+}
+
+pub fn join(name: Str) -> net.Conn {
+  client = net.connect("127.0.0.1", server_port())
+  _ = read_reply(client)
+  _ = ask(client, "join {name}")
+  client
+}
