@@ -37,21 +37,26 @@ pub fn stop(server: exec.Child) {
   }
 }
 
-// Reads up to the end of one reply.
-pub fn read_reply(client: net.Conn) -> Text {
+// Reads up to the end of one reply, or returns none if the server hangs up.
+fn read_reply(client: net.Conn) -> Text? {
   var text = ""
   loop {
-    text.add((client.next() else panic("the server hung up after: {text}")).utf8_lossy())
+    bytes = client.next() catch _ { none }
+    text.add((try bytes).utf8_lossy())
     (before, after) = (text.strip_suffix("\n") else continue).cut_last('\n')
     last = after else before
     if last.starts_with("ok: ") or last.starts_with("no: ") { return text }
   }
 }
 
+pub fn try_ask(client: net.Conn, line: Str) -> Text? {
+  client.add("{line}\n".bytes)
+  read_reply(client)
+}
+
 // Sends a command that has to succeed, and returns its reply.
 pub fn ask(client: net.Conn, line: Str) -> Text {
-  client.add("{line}\n".bytes)
-  reply = read_reply(client)
+  reply = try_ask(client, line) else panic("the server hung up at `{line}`")
   if reply.lines().any(it => it.starts_with("no: ")) { panic("`{line}` was refused: {reply}") }
   reply
 }

@@ -1,7 +1,7 @@
 // Tries the built server, for what a simulation can't show: real sockets, speed and memory.
 import io
 import net
-import ./harness { ask, read_reply }
+import ./harness { ask, try_ask }
 
 // Half a million words, among them every run of a's. So a stone full of a's has a word nearly
 // everywhere that one can be.
@@ -37,8 +37,9 @@ fn main() {
   for line in ["look", "spin -5", "spokes", "verses", "help"] { _ = ask(clients[0], line) }
   if not ask(clients[0], "poem").contains("aaa") { panic("the poem has no words") }
 
-  clients[0].add("poem 1\n".bytes)
-  if not read_reply(clients[0]).starts_with("no: ") { panic("the poem should have filled up") }
+  if try_ask(clients[0], "poem 1") != "no: the poem has no such stanza\n" {
+    panic("the poem should have filled up")
+  }
 
   harness.stop(server)
 }
