@@ -21,9 +21,14 @@ data Options is cli.Cli {
   tick: Duration = 5s,  // how often the text creeps outward
 }
 
+// A change panics if memory is short. Then the stone stands still, and the poem can still be read.
 fn keep_ticking(interval: Duration) {
   while tasks.sleep(interval) is :woke {
-    shared_state.change(Shared, (wall, tx) => wall.tick(edit tx))
+    tasks.isolated(
+      () => shared_state.change(Shared, (wall, tx) => wall.tick(edit tx))
+    ) catch tasks.StopReport(why) {
+      Log.line("a tick was skipped: {why}")
+    }
   }
 }
 
