@@ -3,6 +3,7 @@
 import exec
 import net
 import settings
+import sockets
 import unix
 
 fn server_port() -> net.Port { settings.port("PORT") else panic("PORT isn't set") }
@@ -61,8 +62,17 @@ pub fn ask(client: net.Conn, line: Str) -> Text {
   reply
 }
 
-pub fn join(name: Str) -> net.Conn {
-  client = net.connect("127.0.0.1", server_port())
+pub fn join(name: Str) -> net.Conn { greet(net.connect("127.0.0.1", server_port()), name) }
+
+// Joins from another loopback address, which has a pace of its own. Not every system has them.
+pub fn join_from(address: net.Host, name: Str) -> net.Conn? {
+  :ok(client) = Sockets.open(:ipv4) else panic("there's no socket")
+  if Sockets.bind(client, address, 0) is not :done { return none }
+  :connected = Sockets.connect(client, "127.0.0.1", server_port()) else panic("nobody is listening")
+  greet(client, name)
+}
+
+fn greet(take client: net.Conn, name: Str) -> net.Conn {
   _ = read_reply(client)
   _ = ask(client, "join {name}")
   client
