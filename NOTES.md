@@ -41,7 +41,7 @@
   else adds text, any name that then joins and isn't known is treated as one whose preview was pushed
   out.
 - One address may write 300 lines at once, and then one a second. It may preview as many again.
-- When the wall fills three quarters of the memory, a command that would add to it ends its connection,
-  and the stone stands still at the next word. Everything can still be read.
+- When the wall fills 70% of the memory, `preview` is refused. At 75%, a command that would add to it
+  ends its connection, and the stone stands still at the next word. The poem can still be read.
 - The poem keeps its latest 10,000 stanzas, which keep their numbers.
 - A watcher who falls 20,000 lines and words behind is told how many they missed.

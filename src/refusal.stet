@@ -11,6 +11,7 @@ pub table Refusal | message: Str {
   bad_line        | "a line is 1 to 60 characters"
   no_preview      | "give a line, or `preview` one first"
   too_fast        | "the chisel needs a rest, so wait a second"
+  no_room         | "the wall has no room for a preview, but you may still `write`"
   bad_number      | "that needs a whole number"
   no_such_stanza  | "the poem has no such stanza"
 }

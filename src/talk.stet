@@ -2,6 +2,7 @@
 import net
 import shared_state
 import tasks
+import server/config
 import server/listener
 import server/rate
 import ./command { Command }
@@ -160,6 +161,10 @@ fn Session.preview(edit self, line: Line) -> Text {
   claim before Wall.preview(_, verse) { verse.line == line and verse.author == (old @writer)?.name }
 
   verse = @sign(line, preview_pace)
+
+  // This stops short of the limit on changes, which leaves room to join and write. A line frees the
+  // previews of those who have left.
+  if not config.has_memory_for_growth() { fail Refusal.no_room }
   shown = shared_state.change(Shared, (wall, _) => wall.preview(verse))
   @last_previewed = line
   ok(summary(shown), shown.words.map(view.word))

@@ -25,12 +25,15 @@ fn skip() {
 fn main() {
   // The list takes up much of the memory, so that the rest fills sooner.
   io.save("words.txt", List.filled_by(150_000, i => "a{i}").join("\n"))
-  server = harness.start(tick: "1s", memory: "16M")
+  server = harness.start(tick: "1s", memory: "18M")
 
   for number in 1..=250 {
     address = net.any_host("127.0.1.{number}")
     client = harness.join_from(address, "hoarder{number}") else return skip()
-    if not hoard(client) { break }
+    has_room = hoard(client)
+    _ = ask(client, "quit")
+    if not has_room and number < 10 { panic("there should have been room for more previews") }
+    if not has_room { break }
     if number == 250 { panic("the memory should have filled up") }
   }
 
