@@ -15,6 +15,9 @@ import ./wall { Shared }
 // Every line is carved by the one function that's proved to sign it with its writer's name.
 claim never uses wall.Wall.write except [talk.Session.write]
 
+// Nothing else takes a preview, which would replace the one that its writer saw.
+claim never uses wall.Wall.preview except [talk.Session.preview, wall.Wall.write]
+
 data Options is cli.Cli {
   listen: net.Address,  // where players connect
   words: cli.File,      // the words to look for, one on each line

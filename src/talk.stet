@@ -101,6 +101,9 @@ fn Session.run(edit self, request: Command) -> Text {
     shared_state.change never called
   }
 
+  // A line is tried once, so one that's held back waits until its writer has seen why.
+  claim Session.write.calls.size <= 1
+
   // The line that's previewed or written is the one that was sent.
   claim before Session.preview(_, line) { request == :preview(line) }
   claim before Session.write(_, line) {
@@ -175,9 +178,14 @@ fn Session.write(edit self, line: Line) -> Text {
     verse.line == line and verse.author == (old @writer)?.name
   }
 
+  claim shared_state.change.calls.size <= 1
+
   verse = @sign(line, write_pace)
-  (outcome, step) =
-    shared_state.change(Shared, (wall, tx) => (wall.write(edit tx, verse), wall.stone.steps))
+  (outcome, step) = shared_state.change(Shared, (wall, tx) => {
+    claim Wall.write.calls.size == 1
+
+    (wall.write(edit tx, verse), wall.stone.steps)
+  })
 
   @last_previewed = if outcome is :carved(_) { none } else { line }
   match outcome {
