@@ -104,6 +104,10 @@ fn Session.run(edit self, request: Command) -> Text {
   // A line is tried once, so one that's held back waits until its writer has seen why.
   claim Session.write.calls.size <= 1
 
+  // A connection's name is the one that it asked for, and no other command changes it.
+  claim before Session.join(_, name) { request == :join(name) }
+  claim if request is not :join(_) { @writer?.name == (old @writer)?.name }
+
   // The line that's previewed or written is the one that was sent.
   claim before Session.preview(_, line) { request == :preview(line) }
   claim before Session.write(_, line) {
@@ -140,6 +144,9 @@ fn Session.run(edit self, request: Command) -> Text {
 }
 
 fn Session.join(edit self, name: Author) -> Text {
+  claim @writer?.name == if succeeds { name } else { (old @writer)?.name }
+  claim before Wall.join(_, author) { author == name }
+
   if @writer is not none { fail Refusal.already_joined }
   shared_state.change(Shared, (wall, _) => wall.join(name))
   @writer = Writer { name }

@@ -52,6 +52,9 @@ pub type Wall {
   claim (@writers.dropped_at else 0) <= @stone.steps
   claim every method except [preview, write] { identical(@shown, old @shown) }
 
+  // Only a tick or a line moves the text.
+  claim every method except [tick, write] { @stone.steps == old @stone.steps }
+
   // Nothing rewrites what has been fed in, or changes the list.
   claim every method {
     old @stone.steps <= @stone.steps
@@ -69,7 +72,12 @@ pub fn new(take list: Dictionary) -> SharedState<Wall> {
   shared_state.new(Wall { list: Frozen.of(list) }, Wall.visit_tables)
 }
 
-pub fn Wall.join(edit self, author: Author) { @writers.join(author) }
+pub fn Wall.join(edit self, author: Author) {
+  // A name is refused exactly when someone here has it.
+  claim fails == (old @writers).is_here(author) and @writers.is_here(author)
+
+  @writers.join(author)
+}
 
 pub fn Wall.leave(edit self, author: Author) { @writers.leave(author, @stone) }
 
