@@ -6,6 +6,10 @@
   ahead, and the line goes exactly there. If the writer is too late, or another line went in first,
   nothing is carved and they get a fresh preview. Memory is bounded, so the same happens if the preview
   may have been forgotten.
+- **Should a previewed line be carved even though someone else wrote first?** The spec allows it. Here
+  it's held back each time, so on a wall where lines come faster than a player can answer, a line that
+  they've previewed never goes in, though one that they haven't does. One client can cause that within
+  its pace. The alternative is to carve it and report the words that it really made.
 - **Who is an author?** The spec has no accounts, so an author is a name. One person who takes two
   names counts as two authors.
 - **Should the wall outlast the server?** The spec doesn't ask, so a restart begins with a blank stone
@@ -24,8 +28,8 @@
 4. No such word is missed, or harvested twice.
 5. The words that my preview showed are exactly the words that my line makes, unless someone else
    adds text first. A word is made by the line that gave it its newest letter.
-6. Looking, spinning and previewing change nothing for anyone else. The limits on previews are shared,
-   but a preview never uses up what a write needs.
+6. Looking, spinning and previewing change nothing for anyone else. The exceptions are the limits below,
+   which players share. Even there, previews never use up the pace or the memory that a write needs.
 
 ## Other rules
 - A name is 1 to 16 letters or digits. Names and lines are put in lower case, and a run of spaces in a
