@@ -1,24 +1,7 @@
 # Notes
 
 ## Open questions
-- **How long should a preview last?** The text creeps every tick and leaves at the rim, so no preview
-  can stay true forever, even if nobody writes. Here a preview books a place for its line a few ticks
-  ahead, and the line goes exactly there. If the writer is too late, or another line went in first,
-  nothing is carved and they get a fresh preview. Memory is bounded, so the same happens if the preview
-  may have been forgotten.
-- **Should a previewed line be carved even though someone else wrote first?** The spec allows it. Here
-  it's held back each time, so on a wall where lines come faster than a player can answer, a line that
-  they've previewed never goes in, though one that they haven't does. One client can cause that within
-  its pace. The alternative is to carve it and report the words that it really made.
-- **Who is an author?** The spec has no accounts, so an author is a name. One person who takes two
-  names counts as two authors.
-- **Should the wall outlast the server?** The spec doesn't ask, so a restart begins with a blank stone
-  and an empty poem, and knows of no earlier preview.
-- **May players at one address slow each other?** They share its pace, since a name or a connection
-  costs nothing to change. For as long as one player there floods with previews, the others' previews
-  are refused, and likewise for writes. A pace for each connection would end that, but a flood could
-  then get round it by reconnecting.
-- **Are letters beyond ASCII needed?** A line that has any is refused.
+None.
 
 ## Rules that must always hold
 1. My letters keep their order. None is changed, dropped or mixed with another line's, and they leave
@@ -26,17 +9,31 @@
 2. Every harvested word is in the host's list, and really lay on one spoke, read from hub to rim.
 3. Every harvested word used letters from at least two authors.
 4. No such word is missed, or harvested twice.
-5. The words that my preview showed are exactly the words that my line makes, unless someone else
+5. The words of my line's latest preview are exactly the words that it makes, unless someone else
    adds text first. A word is made by the line that gave it its newest letter.
 6. Looking, spinning and previewing change nothing for anyone else. The exceptions are the limits below,
    which players share. Even there, previews never use up the pace or the memory that a write needs.
+7. Once my line has been held back, other people's lines can't hold it back again, unless I ask to
+   preview it again.
 
 ## Other rules
+- An author is a name. One person who takes two names counts as two authors.
+- Only ASCII is taken. A line that has anything else is refused.
+- A restart begins with a blank stone and an empty poem, and knows of no earlier preview.
 - A name is 1 to 16 letters or digits. Names and lines are put in lower case, and a run of spaces in a
   line becomes one blank. Two blanks go before a line that wasn't previewed.
-- A line's preview is also out of date once its own writer has carved another line.
-- Previews belong to a name, and outlast its connection until someone else adds text. A bare `write`
-  needs a preview on the same connection, with no other line offered since, even one that was refused.
+- A preview lasts 12 ticks. It books a place that far ahead, and the line goes exactly there. If the
+  writer is too late, or any line went in first, even their own, `write` holds the line back and gives
+  a fresh preview.
+- That fresh preview is the line's warning, whatever it was held back for. If someone else has added
+  text since, the next `write` of that line by that name carves it after two blanks, however many ticks
+  have passed, and its reply ends `, but someone else wrote first`. If nobody else has, the fresh
+  preview counts like any other, and one that replaces it is a warning too.
+- Each line has its own warning, which lasts as long as the wall keeps that preview. A `preview` of the
+  line starts over, unless it's refused. A line whose preview is no longer kept never gets that ending.
+- Previews belong to a name, and outlast its connection, unless someone else adds text while it's away.
+  A bare `write` needs a preview on the same connection, with no other line offered since, even one
+  that was refused.
 - A name keeps its previews of the last 250 different lines. If one that's pushed out was made since
   anyone else added text, then until someone does, `write` answers any line that isn't kept with a
   fresh preview, and a second `write` carves it.
@@ -44,7 +41,8 @@
   since anyone else added text. Past that, a name with previews is dropped as it leaves. Until someone
   else adds text, any name that then joins and isn't known is treated as one whose preview was pushed
   out.
-- One address may write 300 lines at once, and then one a second. It may preview as many again.
+- One address may write 300 lines at once, and then one a second. It may preview as many again. Players
+  at one address share that pace, so one who floods can use up the others' writes, or their previews.
 - When the wall fills 70% of the memory, `preview` is refused. At 75%, a command that would add to it
   ends its connection, and the stone stands still at the next word. The poem can still be read.
 - The poem keeps its latest 10,000 stanzas, which keep their numbers.
