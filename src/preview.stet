@@ -13,9 +13,14 @@ import ./verse { Verse }
 pub const ticks_to_decide = 12
 
 // A place for a line, which is promised only while the text just creeps toward it.
-pub type Booking { pub readonly made_at: Size }
+pub type Booking {
+  pub readonly made_at: Size,
+  pub readonly is_warning: Bool,  // It came with a line that was held back, and wasn't asked for.
+}
 
-pub fn book(disk: Stone) -> Booking { Booking { made_at: disk.steps } }
+pub fn book(disk: Stone, is_warning: Bool = false) -> Booking {
+  Booking { made_at: disk.steps, is_warning }
+}
 
 // The number of steps that come before the line's first character.
 pub fn Booking.start(self) -> Size {

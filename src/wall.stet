@@ -104,7 +104,7 @@ pub fn Wall.tick(edit self, edit tx: Tx) {
 
 pub data Preview { booking: Booking, words: List<Word> }
 
-pub fn Wall.preview(edit self, verse: Verse) -> Preview {
+pub fn Wall.preview(edit self, verse: Verse, is_warning: Bool = false) -> Preview {
   claim result.booking.made_at == @stone.steps and @writers.booking(verse) == result.booking
   claim preview.foretells(result.words, @stone.tape, @list.value, verse, result.booking.start())
   claim identical(@shown, (old @shown).with_entry(verse, result))
@@ -113,7 +113,7 @@ pub fn Wall.preview(edit self, verse: Verse) -> Preview {
   claim identical(self, Wall { ..old self, writers: @writers, shown: @shown })
   claim @writers.spares_others(old @writers, verse.author)
 
-  booking = preview.book(@stone)
+  booking = preview.book(@stone, is_warning)
   seen = Preview { booking, words: preview.forecast(@stone, @list.value, verse, booking.start()) }
   @writers.book(verse, booking)
   @shown = proof_only(@shown.with_entry(verse, seen))
@@ -121,9 +121,14 @@ pub fn Wall.preview(edit self, verse: Verse) -> Preview {
 }
 
 // What lined up during a line's push. The older words were on their way, and it only hurried them.
-pub data Push { own_words: List<Word>, older_word_count: Size }
+pub data Push {
+  own_words: List<Word>,
+  older_word_count: Size,
+  was_overtaken: Bool,  // Someone else wrote after the line's warning, so it lost that place.
+}
 
-// If carving a line could make its preview false, it gets a fresh preview instead.
+// If carving a line could make its preview false, it gets a fresh preview instead, as a warning.
+// Once someone else has added text after that, it's carved anyway.
 pub type Outcome = carved(Push) | out_of_date(Preview) | maybe_forgotten(Preview)
 
 pub fn Wall.write(edit self, edit tx: Tx, verse: Verse) -> Outcome {
@@ -174,13 +179,18 @@ pub fn Wall.write(edit self, edit tx: Tx, verse: Verse) -> Outcome {
     preview.goes_in_next(@stone.tape, (old @stone.tape)[..booked.made_at], verse, booked.start())
   }
 
-  booking = @writers.booking(verse)
-  if booking is some(booked) and not booked.holds(@stone) { return :out_of_date(@preview(verse)) }
-  if booking is none and @writers.may_have_forgotten(verse.author, @stone) {
-    return :maybe_forgotten(@preview(verse))
+  was_overtaken = @writers.is_overtaken(verse, @stone)
+  var start: Size = @stone.steps + stone.line_gap
+  if @writers.booking(verse) is some(booked) {
+    if booked.holds(@stone) {
+      start = booked.start()
+    } else if not was_overtaken {
+      return :out_of_date(@preview(verse, is_warning: true))
+    }
+  } else if @writers.may_have_forgotten(verse.author, @stone) {
+    return :maybe_forgotten(@preview(verse, is_warning: true))
   }
 
-  start: Size = booking?.start() else @stone.steps + stone.line_gap
   words = motion.carve(edit @stone, @list.value, verse, start)
   @shown = proof_only(@shown.without(verse))
   @writers.unbook(verse)
@@ -192,5 +202,5 @@ pub fn Wall.write(edit self, edit tx: Tx, verse: Verse) -> Outcome {
 
   prove @poem.added[old @poem.word_count..] == words and start == @stone.steps - verse.line.size
   own_words = words.filter(word => preview.is_made_by(word, verse, start))
-  :carved(Push { older_word_count: words.size - own_words.size, own_words })
+  :carved(Push { older_word_count: words.size - own_words.size, own_words, was_overtaken })
 }

@@ -57,6 +57,10 @@ fn Model.booked_start(self, made_at: Int) -> Int? {
   if since.size <= 12 and since.all(mark => mark is none) { made_at + 12 } else { none }
 }
 
+fn Model.has_text_by_others(self, author: Str, since: Int) -> Bool {
+  @tape[since..].any(slot => slot is some(mark) and mark.author != author)
+}
+
 // What's left of each line on the stone, oldest first. A line has no two blanks in a row.
 fn Model.verses(self) -> List<Text> {
   var lines = List<Text>(), line_number = 0
@@ -95,12 +99,16 @@ type Repeats = Int where 1 <= it <= 20
 // A few pieces that repeat make lines that are long, and often cross in words.
 data Draft { player: Player, pieces: [Piece; 3], repeats: Repeats }
 
+// What happens while a writer thinks. The line may be one of their own.
+data Delay { line: Draft?, ticks: Ticks }
+
 type Move =
   | wait(Ticks)
   | write(Draft)
   | preview(Draft, then_wait: Ticks, rival: Draft?)  // and then write it
   | ponder(Draft)                                    // preview it, and leave it for later
   | write_pondered(choice: u8, reconnect_first: Bool)
+  | insist(Draft, delays: [Delay; 3])  // preview it, and try after each delay
   | leave(Player)
 
 fn Draft.verse(self) -> Verse {
@@ -113,7 +121,7 @@ fn matches(words: [Word], sightings: [Sighting]) -> Bool {
     == sightings.map(it => "{it.step} {it.spoke} {it.text} {it.authors}")
 }
 
-data Seen { made_at: Int, words: List<Word> }
+data Seen { made_at: Int, words: List<Word>, was_held_back: Bool = false }
 
 type Game {
   wall: Wall = Wall { list: Frozen.of(dictionary.parse(listed.join("\n"))) },
@@ -168,12 +176,16 @@ fn Game.ponder(edit self, verse: Verse) {
 fn Game.write(edit self, verse: Verse) {
   @join(verse.author)
   seen = @pondered.get(verse) else return @expect_carved(verse, @model.tape.size + 2)
+  if seen.was_held_back and @model.has_text_by_others(verse.author, since: seen.made_at) {
+    return @expect_carved(verse, @model.tape.size + 2, was_overtaken: true)
+  }
+
   start = @model.booked_start(seen.made_at) else return @expect_fresh_preview(verse)
   @expect_carved(verse, start)
   @promises[@line_count] = seen.words
 }
 
-fn Game.expect_carved(edit self, verse: Verse, start: Int) {
+fn Game.expect_carved(edit self, verse: Verse, start: Int, was_overtaken: Bool = false) {
   var tx = Tx.for_test()
   @line_count += 1
   number = @line_count
@@ -185,6 +197,7 @@ fn Game.expect_carved(edit self, verse: Verse, start: Int) {
     :carved(push) = wall.write(edit tx, verse) else panic("the line wasn't carved")
     expect matches(push.own_words, found.filter(it => it.line_number == number))
     expect push.older_word_count == found.count(it => it.line_number != number)
+    expect push.was_overtaken == was_overtaken
   })
 
   @pondered.retain((other, _) => other != verse and @here.has(other.author))
@@ -197,7 +210,7 @@ fn Game.expect_fresh_preview(edit self, verse: Verse) {
     words = fresh.words
   })
 
-  @pondered[verse] = Seen { made_at: @model.tape.size, words }
+  @pondered[verse] = Seen { made_at: @model.tape.size, words, was_held_back: true }
 }
 
 fn Game.preview_and_write(edit self, verse: Verse, ticks: Int, rival: Draft?) {
@@ -205,6 +218,16 @@ fn Game.preview_and_write(edit self, verse: Verse, ticks: Int, rival: Draft?) {
   if rival is some(draft) { @write(draft.verse()) }
   @wait(ticks)
   @write(verse)
+}
+
+fn Game.insist(edit self, verse: Verse, delays: [Delay]) {
+  @ponder(verse)
+  for delay in delays {
+    if delay.line is some(draft) { @write(draft.verse()) }
+    @wait(delay.ticks)
+    @write(verse)
+    if not @pondered.has(verse) { return }
+  }
 }
 
 fn Game.write_pondered(edit self, choice: u8, reconnect_first: Bool) {
@@ -231,6 +254,7 @@ fn play(moves: [Move]) -> Game {
       :preview(draft, ticks, rival) => game.preview_and_write(draft.verse(), ticks, rival)
       :ponder(draft) => game.ponder(draft.verse())
       :write_pondered(choice, reconnect_first) => game.write_pondered(choice, reconnect_first)
+      :insist(draft, delays) => game.insist(draft.verse(), delays)
       :leave(player) => game.leave(player.name)
     }
 
@@ -264,6 +288,20 @@ test "they agree on a full stone, with words that reach from the hub to the rim"
 
   expect game.model.sightings.any(it => it.text.size == 7)
   expect game.promises.size == 12
+}
+
+test "they agree on a held-back line, whoever writes before each try and however late it is" {
+  mine = Draft { player: :bo, pieces: [:a, :b, :ab], repeats: 4 }
+  other = Draft { player: :ann, pieces: [:ba, :a, :b], repeats: 3 }
+  lines: List<Draft?> = [none, other, Draft { ..other, player: :bo }]
+  _ = play([
+    :write(other),
+    :insist(mine, [
+      Delay { line: other, ticks: 0 },
+      Delay { line: lines[each(0..3)], ticks: each(12, 13) },
+      Delay { line: lines[each(0..3)], ticks: 0 },
+    ]),
+  ])
 }
 
 test "a watcher misses nothing of a push that makes over a thousand words" {

@@ -34,6 +34,14 @@ pub fn Writers.booking(self, verse: Verse) -> Booking? {
   (try @by_name.get(verse.author)).bookings.get(verse.line)
 }
 
+// Whether someone else has added text since this line was held back. A line gets one warning, so
+// that a busy wall can't keep it out.
+pub fn Writers.is_overtaken(self, verse: Verse, disk: Stone) -> Bool {
+  @booking(verse) is some(booked)
+    and booked.is_warning
+    and disk.has_rival_since(verse.author, booked.made_at)
+}
+
 // A name that isn't known may be one that was dropped.
 fn Writers.forgotten_at(self, author: Author) -> Size? {
   if @by_name.get(author) is some(writer) { writer.forgotten_at } else { @dropped_at }
