@@ -374,6 +374,111 @@ test "others who preview, spin and come and go at the same time can't spoil a pr
   })
 }
 
+// ## Lines that were held back
+
+const sample_words: [u8] = embed "../words.txt"
+const rain = "and the rain read it aloud to the stones"
+const overtaken = ", but someone else wrote first"
+
+// Whether the reply holds a line back because its preview is out of date.
+fn is_held_back(reply: Str) -> Bool { reply.contains("no: the stone has moved on since your") }
+
+fn held_back_with(word_count: Int) -> Text {
+  "no: the stone has moved on since your preview, and now it would make {word_count} words"
+    + " if you `write` within 12 ticks\n"
+}
+
+// Begins at step 73, where ann has spoiled bo's preview of `rain` and his line has been held back.
+fn with_rain_held_back(scenario: fn()) {
+  with_server(words: sample_words.utf8_lossy(), () => {
+    join("ann")
+    join("bo")
+    _ = ask("ann", "write the moon is a slow wheel over the water")
+    _ = ask("bo", "preview {rain}")
+    expect ask("ann", "write a heron stands in the shallows").contains("ok: step 73, carved")
+    expect ask("bo", "write").ends_with(held_back_with(8))
+    scenario()
+  })
+}
+
+// The words that a reply lists, each with its step.
+fn listed(reply: Str) -> List<Text> {
+  body = reply.lines().filter(line => line.starts_with("  "))
+  body.map(line => line.cut(',').0.words().list().join(" "))
+}
+
+// This is bo's reply if ann has written just "and waits" since his warning.
+fn expect_rain_overtaken(reply: Str) {
+  expect listed(reply) == ["rate step 101", "tear step 107", "test step 121", "awe step 126"]
+  expect reply.ends_with("\nok: step 126, carved \"{rain}\", but someone else wrote first\n")
+}
+
+test "a held-back line is carved at once if someone else writes first again" with scenarios {
+  with_rain_held_back(() => {
+    expect ask("ann", "write and waits").contains("ok: step 84, carved")
+    expect_rain_overtaken(ask("bo", each("write", "write {rain}")))
+  })
+}
+
+test "a held-back line goes where its fresh preview said if nobody else writes" with scenarios {
+  with_rain_held_back(() => {
+    reply = ask("bo", "write")
+    expect listed(reply) == ["ash step 94", "the step 108"]
+    expect reply.ends_with("\nok: step 125, carved \"{rain}\"\n")
+  })
+}
+
+// Expects the line to be carved, without the ending that says that someone else wrote first.
+fn expect_carved_at(step: Int, line: Str, reply: Str) {
+  expect reply.contains("ok: step {step}, carved \"{line}\"")
+  expect not reply.contains(overtaken)
+}
+
+test "asking for a preview starts over, so the line can be held back once more" with scenarios {
+  with_rain_held_back(() => {
+    _ = ask("bo", "preview {rain}")
+    _ = ask("ann", "write and waits")
+    expect ask("bo", "write").ends_with(held_back_with(9))
+    expect_carved_at(136, rain, ask("bo", "write"))
+  })
+}
+
+test "a writer's own line holds back the one that they were warned of again" with scenarios {
+  with_rain_held_back(() => {
+    _ = ask("bo", "write and waits")
+    expect is_held_back(ask("bo", "write {rain}"))
+    expect_carved_at(136, rain, ask("bo", "write"))
+  })
+}
+
+test "a writer who is too late is held back again, and that is a warning too" with scenarios {
+  with_rain_held_back(() => {
+    wait(13m)
+    expect is_held_back(ask("bo", "write"))
+    _ = ask("ann", "write and waits")
+    reply = ask("bo", "write")
+    expect reply.contains("ok: step 139, carved") and reply.ends_with("{overtaken}\n")
+  })
+}
+
+test "each line has its own warning" with scenarios {
+  with_rain_held_back(() => {
+    _ = ask("bo", "preview reeds")
+    _ = ask("ann", "write and waits")
+    expect is_held_back(ask("bo", "write reeds"))
+    expect_rain_overtaken(ask("bo", "write {rain}"))
+  })
+}
+
+test "a warning belongs to the name, and outlasts its connection" with scenarios {
+  with_rain_held_back(() => {
+    expect ask("bo", "quit") == "ok: farewell\n"
+    reconnect("bo")
+    _ = ask("ann", "write and waits")
+    expect_rain_overtaken(ask("bo", "write {rain}"))
+  })
+}
+
 // ## Watching
 
 // What arrives within a second, without being asked for.

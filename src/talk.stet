@@ -209,7 +209,8 @@ fn carved(line: Line, step: Size, push: Push) -> Text {
     ", which also pushed {count_words(push.older_word_count)} from older lines into the poem"
   }
 
-  ok("step {step}, carved \"{line}\"{hurried}", push.own_words.map(view.word))
+  overtaken = if push.was_overtaken { ", but someone else wrote first" } else { "" }
+  ok("step {step}, carved \"{line}\"{hurried}{overtaken}", push.own_words.map(view.word))
 }
 
 fn not_carved(reason: Str, fresh: Preview) -> Text {
