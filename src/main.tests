@@ -479,6 +479,92 @@ test "a warning belongs to the name, and outlasts its connection" with scenarios
   })
 }
 
+test "once someone else has written, no wait or line of the writer's own holds it back"
+    with scenarios {
+  with_rain_held_back(() => {
+    // After 400 ticks, ann's line has left the rim.
+    (before, after) = each((0, 1), (13, 0), (0, 400))
+    wait(1m * before)
+    _ = ask("ann", "write and waits")
+    wait(1m * after, jumps: 500)  // With fewer jumps than ticks, some would be missed.
+    _ = ask("bo", "write reeds")
+
+    reply = ask("bo", "write {rain}")
+    expect reply.contains("ok: step {133 + before + after}, carved")
+    expect reply.ends_with("{overtaken}\n")
+
+    // That has used the warning up.
+    expect_carved_at(175 + before + after, rain, ask("bo", "write {rain}"))
+  })
+}
+
+test "that someone else wrote first comes after the words that a line hurried" with scenarios {
+  with_server(() => {
+    preview_an_ox()
+    _ = ask("ann", "preview hush")
+    wait(13m)
+    expect is_held_back(ask("ann", "write"))
+    _ = ask("bo", "write a")
+    _ = ask("ann", "write box")
+    _ = ask("bo", "write hello, echo")
+    expect ask("ann", "write hush")
+      == "ok: step 45, carved \"hush\", which also pushed 1 word from older lines into the poem"
+        + ", but someone else wrote first\n"
+  })
+}
+
+test "a refused preview, or another name's, doesn't start a line over" with scenarios {
+  with_rain_held_back(() => {
+    _ = flood("ann", "preview {rain}", 300)
+    expect flood("bo", "preview {rain}", 5).starts_with("no: the chisel")
+    _ = ask("ann", "write and waits")
+    expect_rain_overtaken(ask("bo", "write {rain}"))
+  })
+}
+
+test "a warning goes with its preview, and then the line is carved as a new one" with scenarios {
+  with_rain_held_back(() => {
+    if each("away", "pushed out") == "away" {
+      _ = ask("bo", "quit")
+      _ = ask("ann", "write and waits")
+      reconnect("bo")
+    } else {
+      preview_numbers("bo", 250)
+      _ = ask("ann", "write and waits")
+    }
+
+    expect_carved_at(126, rain, ask("bo", "write {rain}"))
+  })
+}
+
+test "a line that was held back because it may have been forgotten is warned too" with scenarios {
+  with_server(() => {
+    join("ann")
+    join("bo")
+    preview_numbers("bo", 251)
+    expect ask("bo", "write 0").starts_with("no: a preview of that line may have been forgotten")
+    _ = ask("ann", "write a")
+    expect ask("bo", "write") == "ok: step 6, carved \"0\", but someone else wrote first\n"
+  })
+}
+
+test "of those who preview and write at once, nobody is held back twice" with scenarios {
+  with_server(() => {
+    names = ["ann", "bo", "cy"]
+    for name in names { join(name) }
+    _ = simulate(only: [], () => tasks.map(names, name => {
+      for number in 0..3 {
+        _ = ask(name, "preview {name} {number}")
+        var reply = ask(name, "write")
+        if is_held_back(reply) { reply = ask(name, "write") }
+        expect reply.contains("carved \"{name} {number}\"")
+      }
+    }))
+
+    expect ask("ann", "verses").count("\n") == 9 + 1
+  })
+}
+
 // ## Watching
 
 // What arrives within a second, without being asked for.

@@ -23,6 +23,24 @@ fn write_longest_lines(writers: [net.Conn]) {
   }
 }
 
+// Every writer is warned, and then each of them has the others' lines go in first.
+fn write_on_a_busy_wall(writers: [net.Conn]) {
+  line = "a".repeat(60)
+  for writer in writers[1..] { _ = ask(writer, "preview {line}") }
+  _ = ask(writers[0], "write {line}")
+  for writer in writers[1..] {
+    reply = try_ask(writer, "write") else panic("the server hung up")
+    if not reply.contains("no: the stone has moved on") { panic("a line got no warning") }
+  }
+
+  _ = ask(writers[0], "write {line}")
+  for writer in writers[1..] {
+    if not ask(writer, "write").ends_with(", but someone else wrote first\n") {
+      panic("a writer wasn't told that someone else wrote first")
+    }
+  }
+}
+
 fn main() {
   io.save("words.txt", largest_word_list())
   server = harness.start(tick: "1h", memory: "1G")
@@ -33,6 +51,7 @@ fn main() {
   // The watchers read nothing, and mustn't hold up the others.
   for client in clients[50..] { _ = ask(client, "watch") }
   write_longest_lines(clients[..50])
+  write_on_a_busy_wall(clients[..10])
 
   for line in ["look", "spin -5", "spokes", "verses", "help"] { _ = ask(clients[0], line) }
   if not ask(clients[0], "poem").contains("aaa") { panic("the poem has no words") }
