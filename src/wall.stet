@@ -106,6 +106,7 @@ pub data Preview { booking: Booking, words: List<Word> }
 
 pub fn Wall.preview(edit self, verse: Verse, is_warning: Bool = false) -> Preview {
   claim result.booking.made_at == @stone.steps and @writers.booking(verse) == result.booking
+  claim result.booking.is_warning == is_warning
   claim preview.foretells(result.words, @stone.tape, @list.value, verse, result.booking.start())
   claim identical(@shown, (old @shown).with_entry(verse, result))
 
@@ -156,13 +157,20 @@ pub fn Wall.write(edit self, edit tx: Tx, verse: Verse) -> Outcome {
       and push.own_words.size + push.older_word_count == found.size
   }
 
-  // A fresh preview keeps its place, so the writer can go ahead.
+  // A fresh preview keeps its place, so the writer can go ahead, and is the line's warning.
   claim if result is :out_of_date(fresh) | :maybe_forgotten(fresh) {
-    @writers.booking(verse) == fresh.booking and fresh.booking.holds(@stone)
+    @writers.booking(verse) == fresh.booking
+      and fresh.booking.holds(@stone)
+      and fresh.booking.is_warning
   }
 
   spec kept = (old @writers).booking(verse)
-  claim (result is :out_of_date(_)) == (kept is some(booked) and not booked.holds(old @stone))
+  spec lost_its_place = kept is some(booked)
+    and booked.is_warning
+    and stone.has_rival(old @stone.tape, verse.author, booked.made_at)
+  claim if result is :carved(push) { push.was_overtaken == lost_its_place }
+  claim (result is :out_of_date(_))
+    == (kept is some(booked) and not booked.holds(old @stone) and not lost_its_place)
   claim (result is :maybe_forgotten(_))
     == (kept is none and (old @writers).may_have_forgotten(verse.author, old @stone))
   claim if result is not :carved(_) {
@@ -170,12 +178,12 @@ pub fn Wall.write(edit self, edit tx: Tx, verse: Verse) -> Outcome {
       and @writers.spares_others(old @writers, verse.author)
   }
 
-  claim if kept is none and result is :carved(_) {
+  claim if (kept is none or lost_its_place) and result is :carved(_) {
     motion.is_carved(@stone.tape, old @stone.tape, verse, old @stone.steps + 2)
   }
 
-  // A previewed line goes in just as its preview supposed, after the tape as it was then.
-  claim if kept is some(booked) and result is :carved(_) {
+  // Any other previewed line goes in just as its preview supposed, after the tape as it was then.
+  claim if kept is some(booked) and not lost_its_place and result is :carved(_) {
     preview.goes_in_next(@stone.tape, (old @stone.tape)[..booked.made_at], verse, booked.start())
   }
 
