@@ -170,6 +170,9 @@ fn summary(shown: Preview) -> Text {
 fn Session.preview(edit self, line: Line) -> Text {
   claim before Wall.preview(_, verse) { verse.line == line and verse.author == (old @writer)?.name }
 
+  // A preview that was asked for starts over.
+  claim before Wall.preview(_, _, is_warning) { not is_warning }
+
   verse = @sign(line, preview_pace)
 
   // This stops short of the limit on changes, which leaves room to join and write. A line frees the

@@ -52,6 +52,11 @@ pub type Wall {
   claim (@writers.dropped_at else 0) <= @stone.steps
   claim every method except [preview, write] { identical(@shown, old @shown) }
 
+  // Neither a tick nor a newcomer costs anyone a preview.
+  claim every method except [preview, write, leave] {
+    every verse: Verse { @writers.booking(verse) == (old @writers).booking(verse) }
+  }
+
   // Only a tick or a line moves the text.
   claim every method except [tick, write] { @stone.steps == old @stone.steps }
 
@@ -79,7 +84,13 @@ pub fn Wall.join(edit self, author: Author) {
   @writers.join(author)
 }
 
-pub fn Wall.leave(edit self, author: Author) { @writers.leave(author, @stone) }
+pub fn Wall.leave(edit self, author: Author) {
+  claim every verse: Verse {
+    if verse.author != author { @writers.booking(verse) == (old @writers).booking(verse) }
+  }
+
+  @writers.leave(author, @stone)
+}
 
 fn gather(edit gathered: Poem, edit told: News, words: [Word]) {
   claim gathered.added == old gathered.added + words
@@ -141,6 +152,19 @@ pub fn Wall.write(edit self, edit tx: Tx, verse: Verse) -> Outcome {
     @stone.steps == seen.booking.start() + verse.line.size
       and preview.foretells(seen.words, old @stone.tape, @list.value, verse, seen.booking.start())
   }
+
+  // **Nobody can keep a line out.** If its latest preview came with being held back, then it's
+  // never out of date because of someone else's text. Only losing that preview can hold it back
+  // then.
+  claim if (old @shown).get(verse) is some(seen)
+      and seen.booking.is_warning
+      and stone.has_rival(old @stone.tape, verse.author, seen.booking.made_at) {
+    result is :carved(_)
+      or (result is :maybe_forgotten(_) and (old @writers).booking(verse) is none)
+  }
+
+  // A line takes no other line's preview, or warning, from anyone who is here.
+  claim if result is :carved(_) { @writers.keeps_those_here(old @writers, changed: verse) }
 
   claim match result {
     :carved(_) => identical(@shown, (old @shown).without(verse))

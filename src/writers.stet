@@ -87,6 +87,15 @@ pub spec fn Writers.spares_others(self, before: Writers, author: Author) -> Bool
     }
 }
 
+// Whoever was here `before` still is, with the same bookings, apart from the one for `changed`.
+pub spec fn Writers.keeps_those_here(self, before: Writers, changed: Verse?) -> Bool {
+  every verse: Verse {
+    if before.is_here(verse.author) {
+      @is_here(verse.author) and (verse == changed or @booking(verse) == before.booking(verse))
+    }
+  }
+}
+
 pub fn Writers.join(edit self, author: Author) {
   claim fails == (old self).is_here(author) and @is_here(author)
   claim every verse: Verse { @booking(verse) == (old self).booking(verse) }
@@ -154,7 +163,7 @@ pub fn Writers.book(edit self, verse: Verse, booking: Booking) {
 
 // A carved line has used its booking up.
 pub fn Writers.unbook(edit self, verse: Verse) {
-  claim @booking(verse) is none
+  claim @booking(verse) is none and @keeps_those_here(old self, changed: verse)
   claim every tape: List<Letter?> { @follows(old self, tape, changed: verse) }
 
   var writer = copy @by_name.at(verse.author)
@@ -165,6 +174,7 @@ pub fn Writers.unbook(edit self, verse: Verse) {
 // Nothing is owed to those who left before someone else added text.
 pub fn Writers.release_absent(edit self, disk: Stone) {
   claim @follows(old self, disk.tape, changed: none)
+  claim @keeps_those_here(old self, changed: none)
 
   for author in @by_name.keys() {
     if @by_name.at(author).left_at is some(step) and disk.has_rival_since(author, step) {
