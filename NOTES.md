@@ -1,7 +1,9 @@
 # Notes
 
 ## Open questions
-None.
+- Should `--data` take a folder that has other files in it, but no wall? Only a missing or empty one
+  is said to begin a new wall, so it's refused, in case the path is wrong or the wall's files were
+  lost. `lost+found` and names that begin with a dot don't count.
 
 ## Rules that must always hold
 1. My letters keep their order. None is changed, dropped or mixed with another line's, and they leave
@@ -15,11 +17,23 @@ None.
    which players share. Even there, previews never use up the pace or the memory that a write needs.
 7. Once my line has been held back, other people's lines can't hold it back again, unless I ask to
    preview it again.
+8. With `--data`, no restart or crash takes back a line, word, step or preview that any player was
+   shown, or repeats a line or word. A line whose `write` got no reply is there whole or not at all.
+9. With `--data`, a restart changes no answer. Play goes on as if everyone had just reconnected, and
+   all of these rules hold across it.
+10. Once my line has left the rim, `mine` lists exactly the words that it made, while the wall keeps the
+    line and those words.
 
 ## Other rules
 - An author is a name. One person who takes two names counts as two authors.
 - Only ASCII is taken. A line that has anything else is refused.
-- A restart begins with a blank stone and an empty poem, and knows of no earlier preview.
+- Without `--data`, a restart begins with a blank stone and an empty poem, and knows of no earlier line
+  or preview.
+- With `--data`, everyone who was here leaves at a restart, at the step where the wall stopped. Those
+  without previews go first, so that the limit on names costs as few previews as it can.
+- If a save fails, the server says why and exits with code 1. The command gets no reply.
+- The N of `lines` and `mine` may be 0 or negative. It's read before the name is checked, so `mine x`
+  is refused for its number even without a name.
 - A name is 1 to 16 letters or digits. Names and lines are put in lower case, and a run of spaces in a
   line becomes one blank. Two blanks go before a line that wasn't previewed.
 - A preview lasts 12 ticks. It books a place that far ahead, and the line goes exactly there. If the
