@@ -1,7 +1,10 @@
 // The second poem, which is the harvested words in the order that they were found.
 import shared_state { Table, Visitor }
 import ./harvest { Word }
+import ./preview { is_made_by }
 import ./refusal { Refusal }
+import ./stone
+import ./verse { Verse }
 
 const line_sizes = [3, 5, 3]  // in words
 const stanza_size = line_sizes.sum()
@@ -28,6 +31,11 @@ pub type Poem {
     }
   }
 
+  // They're in the order of their steps, which is how a line's words are looked up.
+  claim every later in @first_kept()..@word_count {
+    every earlier in @first_kept()..later { @added[earlier].step <= @added[later].step }
+  }
+
   // It keeps as many stanzas as fit.
   claim @forgotten_stanzas == max(0, (@word_count + 10) / 11 - @max_stanzas)
 
@@ -35,18 +43,19 @@ pub fn Poem.new(max_stanzas: StanzaLimit = 10_000) -> Poem { Poem { max_stanzas 
 
 pub fn Poem.visit_tables(edit self, edit visitor: Visitor) { @words.visit(edit visitor) }
 
-spec fn Poem.first_kept(self) -> Int { @forgotten_stanzas * stanza_size }
+pub fn Poem.first_kept(self) -> Int { @forgotten_stanzas * stanza_size }
 
 pub fn Poem.stanza_count(self) -> Int { @word_count.ceil_div(stanza_size) }
 
 pub fn Poem.add(edit self, take word: Word) {
+  require @word_count == @first_kept() or @words.at(@word_count - 1).step <= word.step
   claim @added == old @added + [word]
 
   @added = proof_only(@added + [word])
   @words.put(@word_count, word)
   @word_count += 1
 
-  first = @forgotten_stanzas * stanza_size
+  first = @first_kept()
   if @word_count - first > @max_stanzas * stanza_size {
     for position in first..first + stanza_size { @words.remove(position) }
     @forgotten_stanzas += 1
@@ -61,6 +70,36 @@ fn Poem.words_between(self, from: Int, to: Int) -> List<Word> {
   var words = List<Word>()
   for position in from..to {
     if @words.get(position) is some(word) { words.push(word) }
+  }
+
+  words
+}
+
+// Where the kept words that were found after `step` begin.
+fn Poem.position_after(self, step: Int) -> Int {
+  claim @first_kept() <= result <= @word_count
+  claim every position in @first_kept()..@word_count {
+    (position >= result) == (@added[position].step > step)
+  }
+
+  var low = @first_kept(), high = @word_count
+  while low < high {
+    middle = low + (high - low) / 2
+    if @words.at(middle).step > step { high = middle } else { low = middle + 1 }
+  }
+
+  low
+}
+
+// The kept words that a verse has made, if it went in after `start` steps.
+pub fn Poem.made_by(self, verse: Verse, start: Size) -> List<Word> {
+  claim result == @added[@first_kept()..].filter(word => is_made_by(word, verse, start))
+
+  gone_at = start + verse.line.size + stone.slot_count
+  var words = List<Word>()
+  for position in @position_after(start)..@position_after(gone_at) {
+    word = @words.at(position)
+    if is_made_by(word, verse, start) { words.push(word) }
   }
 
   words

@@ -5,7 +5,7 @@ fn counting_poem(size: Int, max_stanzas: StanzaLimit = 100) -> Poem {
   var poem = Poem.new(max_stanzas)
   for number in 1..=size {
     letters = "{number}".bytes.map(glyph => Letter { glyph, author: "ann" })
-    poem.add(Word { step: 0, spoke: 0, turn: 0, letters })
+    poem.add(Word { step: number, spoke: 0, turn: 0, letters })
   }
 
   poem
@@ -31,4 +31,15 @@ test "a full poem forgets its oldest stanza, and the rest keep their numbers" {
   poem = counting_poem(23, max_stanzas: 2)
   expect poem.page(1) fails :no_such_stanza
   expect poem.page(none) == ["(2)", "  12 13 14", "  15 16 17 18 19", "  20 21 22", "(3)", "  23"]
+}
+
+// Each word's first letter is at the hub, so it went in at the word's own step.
+test "a line's words leave out those whose stanza has been forgotten" {
+  verse = Verse { author: "ann", line: "moth" }
+  expect counting_poem(22, max_stanzas: 2).made_by(verse, start: 9).map(word => word.text())
+    == ["10", "11", "12", "13"]
+
+  poem = counting_poem(23, max_stanzas: 2)
+  expect poem.made_by(verse, start: 9).map(word => word.text()) == ["12", "13"]
+  expect poem.made_by(verse, start: each(0, 7, 23)) == []
 }

@@ -2,6 +2,7 @@
 // wall stays as it was and the other connections carry on.
 import shared_state { SharedState, Tx, Visitor }
 import tasks
+import ./archive { Archive, Carving }
 import ./dictionary { Dictionary }
 import ./harvest { Word, harvests_join, is_harvest }
 import ./motion
@@ -21,6 +22,7 @@ pub type Wall {
   pub readonly stone: Stone = Stone.new(),
   pub readonly poem: Poem = Poem.new(),
   pub readonly news: News = News.new(),
+  pub readonly archive: Archive = Archive.new(),
   writers: Writers = Writers.new(),
 
   // The latest preview of each line by each author, unless they've carved it since. It has no
@@ -60,6 +62,8 @@ pub type Wall {
   // Only a tick or a line moves the text.
   claim every method except [tick, write] { @stone.steps == old @stone.steps }
 
+  claim every method except [write] { identical(@archive, old @archive) }
+
   // Nothing rewrites what has been fed in, or changes the list.
   claim every method {
     old @stone.steps <= @stone.steps
@@ -70,6 +74,7 @@ pub type Wall {
 fn Wall.visit_tables(edit self, edit visitor: Visitor) {
   @poem.visit_tables(edit visitor)
   @news.visit_tables(edit visitor)
+  @archive.visit_tables(edit visitor)
   @writers.visit_tables(edit visitor)
 }
 
@@ -181,6 +186,14 @@ pub fn Wall.write(edit self, edit tx: Tx, verse: Verse) -> Outcome {
       and push.own_words.size + push.older_word_count == found.size
   }
 
+  // It's archived once, with the next number and the place where it went in.
+  claim if result is :carved(_) {
+    @archive.added.size == old @archive.count + 1
+      and @archive.added[..old @archive.count] == old @archive.added
+      and @archive.added[old @archive.count].verse == verse
+      and @archive.added[old @archive.count].start == @stone.steps - verse.line.size
+  }
+
   // A fresh preview keeps its place, so the writer can go ahead, and is the line's warning.
   claim if result is :out_of_date(fresh) | :maybe_forgotten(fresh) {
     @writers.booking(verse) == fresh.booking
@@ -227,6 +240,7 @@ pub fn Wall.write(edit self, edit tx: Tx, verse: Verse) -> Outcome {
   @shown = proof_only(@shown.without(verse))
   @writers.unbook(verse)
   @writers.release_absent(@stone)
+  @archive.add(verse, start)
   @news.add(:carved(verse))
   proof harvests_join(@poem.added, words, old @stone.tape, @stone.tape, @list.value, 0)
   gather(edit @poem, edit @news, words)
@@ -235,4 +249,9 @@ pub fn Wall.write(edit self, edit tx: Tx, verse: Verse) -> Outcome {
   prove @poem.added[old @poem.word_count..] == words and start == @stone.steps - verse.line.size
   own_words = words.filter(word => preview.is_made_by(word, verse, start))
   :carved(Push { older_word_count: words.size - own_words.size, own_words, was_overtaken })
+}
+
+// The words that a line has made so far, and that the poem still keeps.
+pub fn Wall.words_of(self, carving: Carving) -> List<Word> {
+  @poem.made_by(carving.verse, carving.start)
 }

@@ -127,6 +127,7 @@ type Game {
   wall: Wall = Wall { list: Frozen.of(dictionary.parse(listed.join("\n"))) },
   model: Model = Model {},
   line_count: Int = 0,
+  carved: List<Verse> = [],
   here: Set<Author> = Set(),
   pondered: Map<Verse, Seen> = Map(),      // the latest preview of each line that isn't carved yet
   promises: Map<Int, List<Word>> = Map(),  // each previewed line's number, and what was shown
@@ -189,6 +190,7 @@ fn Game.expect_carved(edit self, verse: Verse, start: Int, was_overtaken: Bool =
   var tx = Tx.for_test()
   @line_count += 1
   number = @line_count
+  @carved.push(verse)
   @compare_after((wall, model) => {
     found_before = model.sightings.size
     model.write(verse, start, number)
@@ -244,6 +246,18 @@ fn Game.read_poem(self) -> List<Text> {
   lines
 }
 
+// Every line can be read back, with the words that it has made so far.
+fn Game.compare_lines(self) {
+  for index, verse in @carved {
+    page = @wall.archive.page(verse.author, from: index + 1)
+    expect page.total == @carved.count(other => other.author == verse.author)
+    carving = page.carvings[0]
+    expect carving.number == index + 1 and carving.verse == verse
+    made = @model.sightings.filter(it => it.line_number == carving.number)
+    expect matches(@wall.words_of(carving), made)
+  }
+}
+
 // Plays until the stone is empty again, and then holds the poem and each preview to what happened.
 fn play(moves: [Move]) -> Game {
   var game = Game {}
@@ -261,7 +275,9 @@ fn play(moves: [Move]) -> Game {
     expect view.verses(game.wall.stone) == game.model.verses()
   }
 
+  game.compare_lines()
   game.wait(336)
+  game.compare_lines()
   expect game.wall.stone.slots.all(slot => slot is none)
   expect game.read_poem() == game.model.poem()
   for number, words in game.promises {

@@ -1,0 +1,73 @@
+// The lines that have been carved, so that they can be read back after they've left the stone.
+import shared_state { Table, Visitor }
+import ./verse { Author, Verse }
+
+const lines_per_page = 5
+
+// Lines are numbered from 1. `start` is how many steps came before the first character.
+pub data Carving { number: Size, verse: Verse, start: Size }
+
+// When the archive is full, its oldest line is forgotten.
+pub type Archive {
+  latest: Table<Int, Carving> = Table(),  // by position, which is one less than the number
+  pub readonly count: Size = 0,           // counts the lines that have been forgotten too
+  pub readonly forgotten: Size = 0,
+  max_lines: Size,
+  pub readonly added: ProofOnly<List<Carving>> = proof_only([]),  // every line, oldest first
+}
+  claim @count == @added.size and @forgotten == max(0, @count - @max_lines)
+
+  // It holds just the latest lines, and they keep their numbers.
+  claim every position: Int {
+    if @forgotten <= position < @count {
+      @latest.get(position) == @added[position] and @added[position].number == position + 1
+    } else {
+      @latest.get(position) is none
+    }
+  }
+
+pub fn Archive.new(max_lines: Size = 10_000) -> Archive { Archive { max_lines } }
+
+pub fn Archive.visit_tables(edit self, edit visitor: Visitor) { @latest.visit(edit visitor) }
+
+pub fn Archive.add(edit self, verse: Verse, start: Size) {
+  claim @added == old @added + [Carving { number: @count, verse, start }]
+
+  carving = Carving { number: @count + 1, verse, start }
+  @added = proof_only(@added + [carving])
+  @latest.put(@count, carving)
+  @count += 1
+  if @count - @forgotten > @max_lines {
+    @latest.remove(@forgotten)
+    @forgotten += 1
+  }
+}
+
+// `total` counts all the lines that the page was chosen from.
+pub data Page { carvings: List<Carving>, total: Size }
+
+// A few lines from number `from` on, or else the latest ones. With an author, only theirs count.
+pub fn Archive.page(self, author: Author?, from: Int?) -> Page {
+  spec kept = @added[@forgotten..].filter(it => author is none or it.verse.author == author)
+  claim result.total == kept.size
+  claim match from {
+    some(number) => result.carvings == kept.filter(it => it.number >= number).first_items(5)
+    none => result.carvings == kept.last_items(5)
+  }
+
+  var positions = List<Int>()
+  for position in @forgotten..@count {
+    if author is none or @latest.at(position).verse.author == author { positions.push(position) }
+  }
+
+  total = positions.size
+  if from is some(number) {
+    positions.retain(position => position + 1 >= number)
+    positions.truncate(lines_per_page)
+  }
+
+  Page {
+    carvings: positions.last_items(lines_per_page).map(position => @latest.at(position)),
+    total,
+  }
+}
