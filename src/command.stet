@@ -11,6 +11,8 @@ pub type Command =
   | verses
   | spokes
   | poem(from: Int?)
+  | lines(from: Int?)
+  | mine(from: Int?)
   | watch
   | unwatch
   | help
@@ -25,6 +27,8 @@ pub const help: List<Text> = [
   "verses         read the lines that are still on the stone",
   "spokes         read each spoke from hub to rim",
   "poem [N]       read the latest of the harvested poem, or from stanza N",
+  "lines [N]      read the latest lines and the words that they made, or from line N",
+  "mine [N]       the same, for only the lines that were written under your name",
   "watch          hear of each new line and word as it comes, until you `unwatch`",
   "quit           leave",
 ]
@@ -48,6 +52,10 @@ pub fn parse(line: [u8]) -> Command {
     ("spokes", none) => :spokes
     ("poem", none) => :poem(none)
     ("poem", some(number)) => :poem(parse_number(number))
+    ("lines", none) => :lines(none)
+    ("lines", some(number)) => :lines(parse_number(number))
+    ("mine", none) => :mine(none)
+    ("mine", some(number)) => :mine(parse_number(number))
     ("watch", none) => :watch
     ("unwatch", none) => :unwatch
     ("help", none) => :help
@@ -59,5 +67,6 @@ pub fn parse(line: [u8]) -> Command {
 expect parse("  JOIN \t Ann ") == :join("ann")
 expect parse("write  the   Moon ") == :write("the moon")
 expect parse(each("poem one", "poem 99999999999999999999")) fails :bad_number
+expect parse(each("lines 1.5", "mine 1 2")) fails :bad_number
 expect parse(each("dance", "quit now")) fails :unknown_command
 expect parse(each("join \u{1b}[2J", "join zoë", "join a\rb")) fails :not_ascii

@@ -565,6 +565,76 @@ test "of those who preview and write at once, nobody is held back twice" with sc
   })
 }
 
+// ## Reading back
+
+const moon = "the moon is a slow wheel over the water"
+const heron = "a heron stands in the shallows"
+
+// Takes a new stone to step 93, with ann and bo joined.
+fn write_moon_and_rain() {
+  join("ann")
+  join("bo")
+  _ = ask("ann", "write {moon}")
+  _ = ask("bo", "preview {rain}")
+  expect_carved_at(93, rain, ask("bo", "write"))
+}
+
+const rain_with_words = "  (2) bo: and the rain read it aloud to the stones\n"
+  + "    the      step 91, spoke 11, by bo, ann\n"
+  + "    sea      step 123, spoke 10, by bo, ann\n"
+
+fn expect_three_lines_read_back() {
+  expect ask("bo", "mine") == "{rain_with_words}ok: 1 of 1 shown\n"
+  expect ask("bo", "lines")
+    == "  (1) ann: {moon}\n{rain_with_words}  (3) ann: {heron}\n"
+      + "    soil     step 106, spoke 3, by ann, bo\n"
+      + "    sea      step 114, spoke 6, by ann, bo\n"
+      + "ok: 3 of 3 shown\n"
+}
+
+test "a line is listed with its words, even one that a later line brought" with scenarios {
+  with_server(words: sample_words.utf8_lossy(), () => {
+    write_moon_and_rain()
+    _ = ask("ann", "write {heron}")
+    expect_three_lines_read_back()
+  })
+}
+
+// The rows for these lines, if ann and bo took turns to write 111, 222 and so on.
+fn digit_rows(numbers: [Int]) -> Text {
+  numbers.map(n => "  ({n}) {if n % 2 == 1 { "ann" } else { "bo" }}: {n * 111}\n").join("")
+}
+
+test "lines and mine show five lines at a time, oldest first" with scenarios {
+  with_server(() => {
+    join("ann")
+    join("bo")
+    for n in 1..=7 {
+      _ = ask(if n % 2 == 1 { "ann" } else { "bo" }, "write {n * 111}")
+    }
+
+    connect("reader")
+    expect ask("reader", "lines") == "{digit_rows([3, 4, 5, 6, 7])}ok: 5 of 7 shown\n"
+    expect ask("reader", "lines 2") == "{digit_rows([2, 3, 4, 5, 6])}ok: 5 of 7 shown\n"
+    expect ask("reader", "lines 0") == "{digit_rows([1, 2, 3, 4, 5])}ok: 5 of 7 shown\n"
+    expect ask("reader", "lines 8") == "ok: 0 of 7 shown\n"
+    expect ask("ann", "mine 2") == "{digit_rows([3, 5, 7])}ok: 3 of 4 shown\n"
+    expect ask("reader", "lines x") == "no: that needs a whole number\n"
+    expect ask("reader", "mine") == "no: `join NAME` first\n"
+
+    help = ask("reader", "help")
+    expect help.contains("  lines [N]") and help.contains("  mine [N]")
+  })
+}
+
+test "a line that was held back isn't listed until it's carved" with scenarios {
+  with_rain_held_back(() => {
+    expect ask("bo", "mine") == "ok: 0 of 0 shown\n"
+    _ = ask("bo", "write")
+    expect ask("bo", "mine").starts_with("  (3) bo: {rain}\n")
+  })
+}
+
 // ## Watching
 
 // What arrives within a second, without being asked for.

@@ -114,6 +114,12 @@ fn Session.run(edit self, request: Command) -> Text {
     request is :write(given) and line == (given else old @last_previewed)
   }
 
+  // `mine` asks for the lines of this connection's name, and `lines` for everyone's.
+  claim before read_lines(author, from) {
+    request == if author is none { :lines(from) } else { :mine(from) }
+      and (author is none or author == (old @writer)?.name)
+  }
+
   match request {
     :join(name) => @join(name)
     :preview(line) => @preview(line)
@@ -127,6 +133,8 @@ fn Session.run(edit self, request: Command) -> Text {
     :verses => show("the lines on the stone, oldest first", wall => view.verses(wall.stone))
     :spokes => show("the spokes, from hub to rim", wall => view.spokes(wall.stone))
     :poem(from) => read_poem(from)
+    :lines(from) => read_lines(none, from)
+    :mine(from) => read_lines(@name(), from)
     :watch => {
       @news_seen = @news_seen else news_count()
       ok("watching")
@@ -153,10 +161,12 @@ fn Session.join(edit self, name: Author) -> Text {
   ok("welcome, {name}")
 }
 
+fn Session.name(self) -> Author { @writer?.name else fail Refusal.not_joined }
+
 // Every line that's written or previewed comes through here, once.
 fn Session.sign(edit self, line: Line, pace: rate.Rate) -> Verse {
   if line != @last_previewed { @last_previewed = none }
-  author = @writer?.name else fail Refusal.not_joined
+  author = @name()
   if not rate.spend(pace, "{@source}", 1) { fail Refusal.too_fast }
   Verse { author, line }
 }
@@ -233,6 +243,14 @@ fn read_poem(from: Int?) -> Text {
     words = count_words(wall.poem.word_count)
     stanzas = wall.poem.stanza_count().with_noun("stanza", "stanzas")
     ok("the poem has {words} in {stanzas}", wall.poem.page(from))
+  })
+}
+
+fn read_lines(author: Author?, from: Int?) -> Text {
+  shared_state.read(Shared, wall => {
+    page = wall.archive.page(author, from)
+    rows = page.carvings.flat_map(carving => view.carving(carving, wall.words_of(carving)))
+    ok("{page.carvings.size} of {page.total} shown", rows)
   })
 }
 

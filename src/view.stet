@@ -1,4 +1,5 @@
 // Turns what's on the wall into lines of text.
+import ./archive { Carving }
 import ./harvest { Word }
 import ./news { Update }
 import ./stone { Letter, Spoke, Stone }
@@ -14,6 +15,11 @@ fn author_names(letters: [Letter]) -> Text {
 pub fn word(found: Word) -> Text {
   place = "step {found.step}, spoke {spoke_label(found.spoke)}"
   "{found.text().pad_end(stone.turn_count)}  {place}, by {author_names(found.letters)}"
+}
+
+// A line, with the words that it has made under it.
+pub fn carving(carved: Carving, words: [Word]) -> List<Text> {
+  ["({carved.number}) {carved.verse.author}: {carved.verse.line}"] + words.map(it => "  {word(it)}")
 }
 
 pub fn update(latest: Update) -> List<Text> {
