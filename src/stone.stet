@@ -98,3 +98,78 @@ pub fn Stone.has_rival_since(self, author: Author, step: Size) -> Bool {
 
   step < if author == @newest_author { @rival_step } else { @newest_step }
 }
+
+// ## Saving
+
+// All that a stone holds, apart from its tape.
+pub data SavedStone {
+  slots: List<Letter?>,
+  steps: Size,
+  newest_author: Author?,
+  newest_step: Size,
+  rival_step: Size,
+}
+
+// Whether some tape could have led to this.
+pub fn SavedStone.is_possible(self) -> Bool {
+  if @slots.size != slot_count or @newest_step > @steps { return false }
+  if (@newest_author is none) != (@newest_step == 0) { return false }
+  if @rival_step != 0 and @rival_step >= @newest_step { return false }
+
+  every slot in 0..slot_count {
+    step = @steps - slot  // when it went in
+    author = @slots[slot]?.author
+    if step <= 0 or step > @newest_step {
+      author is none
+    } else if step == @newest_step {
+      author == @newest_author
+    } else if step > @rival_step {
+      author is none or author == @newest_author
+    } else {
+      step < @rival_step or (author is not none and author != @newest_author)
+    }
+  }
+}
+
+pub fn Stone.saved(self) -> SavedStone {
+  claim result.is_possible()
+
+  SavedStone {
+    slots: @slots,
+    steps: @steps,
+    newest_author: @newest_author,
+    newest_step: @newest_step,
+    rival_step: @rival_step,
+  }
+}
+
+// What went in at a step, on one of the tapes that lead to this stone. Past the rim, all that
+// matters is when the newest letter and the newest by anyone else went in.
+spec fn SavedStone.fed_at(self, step: Int) -> Letter? {
+  if 0 <= @steps - step < @slots.size { return @slots[@steps - step] }
+  author = try @newest_author
+  if step == @newest_step { return Letter { glyph: '?', author } }
+  if step != @rival_step { return none }
+  Letter { glyph: '?', author: if author == "a" { "b" } else { "a" } }
+}
+
+pub fn restore(saved: SavedStone) -> Stone {
+  require saved.is_possible()
+  claim result.saved() == saved
+
+  Stone {
+    slots: saved.slots,
+    steps: saved.steps,
+    tape: proof_only(range_list(0, saved.steps).map(index => saved.fed_at(index + 1))),
+    newest_author: saved.newest_author,
+    newest_step: saved.newest_step,
+    rival_step: saved.rival_step,
+  }
+}
+
+// **A restored stone is the one that was saved.** It even knows whether someone else has added text
+// that has since left the rim.
+pub proof fn restoring_changes_nothing(disk: Stone, author: Author, step: Size) {
+  claim restore(disk.saved()).slots == disk.slots and restore(disk.saved()).steps == disk.steps
+  claim restore(disk.saved()).has_rival_since(author, step) == has_rival(disk.tape, author, step)
+}
