@@ -10,12 +10,14 @@ pub data Carving { number: Size, verse: Verse, start: Size }
 // When the archive is full, its oldest line is forgotten.
 pub type Archive {
   latest: Table<Int, Carving> = Table(),  // by position, which is one less than the number
-  pub readonly count: Size = 0,           // counts the lines that have been forgotten too
-  pub readonly forgotten: Size = 0,
+  pub readonly count: Size,               // counts the lines that have been forgotten too
+  pub readonly forgotten: Size,
   max_lines: Size,
-  pub readonly added: ProofOnly<List<Carving>> = proof_only([]),  // every line, oldest first
+  resumed_after: Size,                           // the lines that were forgotten before a restart
+  pub readonly added: ProofOnly<List<Carving>>,  // every line, oldest first
 }
-  claim @count == @added.size and @forgotten == max(0, @count - @max_lines)
+  claim @count == @added.size and @forgotten == max(@resumed_after, @count - @max_lines)
+  claim @forgotten <= @count
 
   // It holds just the latest lines, and they keep their numbers.
   claim every position: Int {
@@ -26,7 +28,16 @@ pub type Archive {
     }
   }
 
-pub fn Archive.new(max_lines: Size = 10_000) -> Archive { Archive { max_lines } }
+pub fn Archive.new(max_lines: Size = 10_000, resumed_after: Size = 0) -> Archive {
+  spec unknown = Carving { number: 0, verse: Verse { author: "?", line: "?" }, start: 0 }
+  Archive {
+    count: resumed_after,
+    forgotten: resumed_after,
+    max_lines,
+    resumed_after,
+    added: proof_only(range_list(0, resumed_after).map(_ => unknown)),
+  }
+}
 
 pub fn Archive.visit_tables(edit self, edit visitor: Visitor) { @latest.visit(edit visitor) }
 
@@ -42,6 +53,8 @@ pub fn Archive.add(edit self, verse: Verse, start: Size) {
     @forgotten += 1
   }
 }
+
+pub fn Archive.at(self, position: Int) -> read Carving { @latest.at(position) }
 
 // `total` counts all the lines that the page was chosen from.
 pub data Page { carvings: List<Carving>, total: Size }

@@ -1,4 +1,5 @@
 // The host's word list.
+import sha256
 import ./stone
 
 const byte_order_mark = "\u{feff}"
@@ -20,6 +21,18 @@ pub fn parse(contents: [u8]) -> Dictionary {
 
   Dictionary { words }
 }
+
+// Stands for a list's words, in any order.
+pub type Fingerprint = [u8; 32]
+
+pub fn Dictionary.fingerprint(self) -> Fingerprint {
+  var hash = sha256.Sha256.new()
+  for word in @words.keys().sorted() { hash.add(concat([word, "\n"])) }
+  hash.digest()
+}
+
+expect parse("ox\nmoon").fingerprint() == parse("MOON\na\nox\nlanterns\nOx\n").fingerprint()
+expect parse("ab\ncdef").fingerprint() != parse(each("ab", "abcd\nef")).fingerprint()
 
 test "a list may come from any editor, and may have words that don't fit" {
   list = parse("\u{feff}Moon\r\n\n  ox \nmoon\na\nlantern\nlanterns\ncafé\nice age\nit's")

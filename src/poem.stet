@@ -15,10 +15,11 @@ pub type StanzaLimit = Size where it >= 1
 // When the poem is full, its oldest stanza is forgotten.
 pub type Poem {
   words: Table<Int, Word> = Table(),  // by position. A Queue has no claims for a proof to use.
-  pub readonly word_count: Size = 0,  // counts the words that have been forgotten too
-  forgotten_stanzas: Size = 0,
+  pub readonly word_count: Size,      // counts the words that have been forgotten too
+  pub readonly forgotten_stanzas: Size,
   max_stanzas: StanzaLimit,
-  pub readonly added: ProofOnly<List<Word>> = proof_only([]),  // every word, oldest first
+  resumed_after: Size,                        // the stanzas that were forgotten before a restart
+  pub readonly added: ProofOnly<List<Word>>,  // every word, oldest first
 }
   claim @word_count == @added.size and @first_kept() <= @word_count
 
@@ -37,9 +38,19 @@ pub type Poem {
   }
 
   // It keeps as many stanzas as fit.
-  claim @forgotten_stanzas == max(0, (@word_count + 10) / 11 - @max_stanzas)
+  claim @forgotten_stanzas == max(@resumed_after, (@word_count + 10) / 11 - @max_stanzas)
 
-pub fn Poem.new(max_stanzas: StanzaLimit = 10_000) -> Poem { Poem { max_stanzas } }
+pub fn Poem.new(max_stanzas: StanzaLimit = 10_000, resumed_after: Size = 0) -> Poem {
+  spec unknown = Word { step: 0, spoke: 0, turn: 0, letters: [] }
+  word_count = resumed_after * stanza_size
+  Poem {
+    word_count,
+    forgotten_stanzas: resumed_after,
+    max_stanzas,
+    resumed_after,
+    added: proof_only(range_list(0, word_count).map(_ => unknown)),
+  }
+}
 
 pub fn Poem.visit_tables(edit self, edit visitor: Visitor) { @words.visit(edit visitor) }
 
@@ -61,6 +72,8 @@ pub fn Poem.add(edit self, take word: Word) {
     @forgotten_stanzas += 1
   }
 }
+
+pub fn Poem.at(self, position: Int) -> read Word { @words.at(position) }
 
 // Those of the words at positions `from..to` that have been found.
 fn Poem.words_between(self, from: Int, to: Int) -> List<Word> {

@@ -4,6 +4,7 @@
 // every tick that the writer spent thinking. So a preview is for a place a little way ahead.
 // Writing the line pushes in whatever blanks the ticks haven't yet, and it lands in that same
 // place.
+import bytes { Bytes }
 import ./dictionary { Dictionary }
 import ./harvest { Word, is_harvestable }
 import ./motion
@@ -17,6 +18,8 @@ pub type Booking {
   pub readonly made_at: Size,
   pub readonly is_warning: Bool,  // It came with a line that was held back, and wasn't asked for.
 }
+
+pub Booking is Bytes
 
 pub fn book(disk: Stone, is_warning: Bool = false) -> Booking {
   Booking { made_at: disk.steps, is_warning }

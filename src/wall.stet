@@ -23,17 +23,25 @@ pub type Wall {
   pub readonly poem: Poem = Poem.new(),
   pub readonly news: News = News.new(),
   pub readonly archive: Archive = Archive.new(),
-  writers: Writers = Writers.new(),
+  pub readonly writers: Writers = Writers.new(),
 
-  // The latest preview of each line by each author, unless they've carved it since. It has no
-  // limit.
+  // The step, the size of the poem and the previews that this run of the server began with.
+  resumed_at: ProofOnly<Size> = proof_only(0),
+  resumed_words: ProofOnly<Size> = proof_only(0),
+  resumed_writers: ProofOnly<Writers> = proof_only(Writers.new()),
+
+  // The latest preview in this run of each line by each author, unless they've carved it since. It
+  // has no limit.
   shown: ProofOnly<SpecMap<Verse, Preview>> = proof_only(SpecMap<Verse, Preview>()),
 }
-  // **The poem** has been given every word that ever lined up, once and in order, and nothing else.
-  claim is_harvest(@poem.added, @stone.tape, @list.value, 0, @stone.steps)
+  claim @resumed_at <= @stone.steps and @resumed_words <= @poem.added.size
+
+  // **The poem** has been given every word that has lined up since, once and in order, and nothing
+  // else.
+  claim is_harvest(@new_words(), @stone.tape, @list.value, @resumed_at, @stone.steps)
 
   // The news has told of the same words.
-  claim news.words_in(@news.added) == @poem.added
+  claim news.words_in(@news.added) == @new_words()
 
   // Each preview was true of the place that it booked, and the wall still answers for it.
   claim every verse: Verse {
@@ -47,7 +55,7 @@ pub type Wall {
           seen.booking.start(),
         )
     } else {
-      @writers.booking(verse) is none
+      @writers.booking(verse) is none or @writers.booking(verse) == @resumed_writers.booking(verse)
     }
   }
 
@@ -69,7 +77,12 @@ pub type Wall {
     old @stone.steps <= @stone.steps
       and @stone.tape[..old @stone.steps] == old @stone.tape
       and identical(@list, old @list)
+      and identical(@resumed_at, old @resumed_at)
+      and identical(@resumed_words, old @resumed_words)
+      and identical(@resumed_writers, old @resumed_writers)
   }
+
+spec fn Wall.new_words(self) -> [Word] { @poem.added[@resumed_words..] }
 
 fn Wall.visit_tables(edit self, edit visitor: Visitor) {
   @poem.visit_tables(edit visitor)
@@ -80,6 +93,28 @@ fn Wall.visit_tables(edit self, edit visitor: Visitor) {
 
 pub fn new(take list: Dictionary) -> SharedState<Wall> {
   shared_state.new(Wall { list: Frozen.of(list) }, Wall.visit_tables)
+}
+
+// Goes on from the parts of a wall that was saved. The news begins afresh.
+pub fn resume(
+  take list: Dictionary,
+  take disk: Stone,
+  take gathered: Poem,
+  take carved: Archive,
+  take known: Writers,
+) -> Wall {
+  require (known.dropped_at else 0) <= disk.steps
+
+  Wall {
+    list: Frozen.of(list),
+    resumed_at: proof_only(disk.steps),
+    resumed_words: proof_only(gathered.word_count),
+    resumed_writers: proof_only(known),
+    stone: disk,
+    poem: gathered,
+    archive: carved,
+    writers: known,
+  }
 }
 
 pub fn Wall.join(edit self, author: Author) {
@@ -113,7 +148,14 @@ pub fn Wall.tick(edit self, edit tx: Tx) {
   claim @stone.tape == old @stone.tape + [none]
 
   words = motion.creep(edit @stone, @list.value, @stone.steps + 1)
-  proof harvests_join(@poem.added, words, old @stone.tape, @stone.tape, @list.value, 0)
+  proof harvests_join(
+    (old self).new_words(),
+    words,
+    old @stone.tape,
+    @stone.tape,
+    @list.value,
+    @resumed_at,
+  )
   gather(edit @poem, edit @news, words)
   if not words.is_empty() { tx.wake_all(news_added) }
 }
@@ -242,7 +284,14 @@ pub fn Wall.write(edit self, edit tx: Tx, verse: Verse) -> Outcome {
   @writers.release_absent(@stone)
   @archive.add(verse, start)
   @news.add(:carved(verse))
-  proof harvests_join(@poem.added, words, old @stone.tape, @stone.tape, @list.value, 0)
+  proof harvests_join(
+    (old self).new_words(),
+    words,
+    old @stone.tape,
+    @stone.tape,
+    @list.value,
+    @resumed_at,
+  )
   gather(edit @poem, edit @news, words)
   tx.wake_all(news_added)
 

@@ -1,6 +1,8 @@
 // Plays generated games on a Wall and on a slow model, which is written from the spec's words and
 // calls none of the wall's code.
+import bytes
 import ./news { Update }
+import ./rows { Loader, Row }
 import ./view
 
 const listed: List<Text> = ["ab", "aa", "bab", "abb", "abba", "bbaab", "aaaaaa", "abababa"]
@@ -110,6 +112,7 @@ type Move =
   | write_pondered(choice: u8, reconnect_first: Bool)
   | insist(Draft, delays: [Delay; 3])  // preview it, and try after each delay
   | leave(Player)
+  | restart(from_whole: Bool)  // from the rows of each change so far, or of the whole wall
 
 fn Draft.verse(self) -> Verse {
   phrase = @pieces.map(piece => if piece is :spaced { "a b" } else { piece.name }).join("")
@@ -131,13 +134,43 @@ type Game {
   here: Set<Author> = Set(),
   pondered: Map<Verse, Seen> = Map(),      // the latest preview of each line that isn't carved yet
   promises: Map<Int, List<Word>> = Map(),  // each previewed line's number, and what was shown
+  saved: List<List<u8>> = [bytes.encode(new_heading())],
+}
+
+fn fingerprint() -> dictionary.Fingerprint { dictionary.parse(listed.join("\n")).fingerprint() }
+
+fn new_heading() -> Row {
+  :heading(rows.Heading { list: fingerprint(), forgotten_stanzas: 0, forgotten_lines: 0 })
+}
+
+fn Game.save(edit self, before: rows.Mark, names: [Author]) {
+  rows.each_change(@wall, before, names, row => @saved.push(bytes.encode(row)))
+}
+
+// The model only hears that everyone has left.
+fn Game.restart(edit self, from_whole: Bool) {
+  if from_whole {
+    @saved.clear()
+    rows.each_row(@wall, fingerprint(), row => @saved.push(bytes.encode(row)))
+  }
+
+  @saved.push(bytes.encode(Row.restart))
+  var loader = Loader.new(fingerprint())
+  for row in @saved {
+    loader.add(bytes.try_decode<Row>(row) else panic("a row can't be read"))
+  }
+
+  @wall = loader.finish(dictionary.parse(listed.join("\n")))
+  @here = Set()
 }
 
 // Runs one action, and expects the stone and the newly found words to be the model's.
-fn Game.compare_after(edit self, action: fn(edit Wall, edit Model)) {
+fn Game.compare_after(edit self, names: [Author], action: fn(edit Wall, edit Model)) {
   news_before = @wall.news.count
   found_before = @model.sightings.size
+  before = rows.mark(@wall)
   action(edit @wall, edit @model)
+  @save(before, names)
 
   on_stone = @model.tape.last_items(336).reversed().map(mark => mark?.glyph)
   expect @wall.stone.slots[..on_stone.size].map(slot => slot?.glyph) == on_stone
@@ -151,7 +184,7 @@ fn Game.compare_after(edit self, action: fn(edit Wall, edit Model)) {
 fn Game.wait(edit self, ticks: Int) {
   var tx = Tx.for_test()
   for _ in 0..ticks {
-    @compare_after((wall, model) => {
+    @compare_after([], (wall, model) => {
       wall.tick(edit tx)
       model.feed(none)
     })
@@ -160,17 +193,19 @@ fn Game.wait(edit self, ticks: Int) {
 
 fn Game.join(edit self, author: Author) {
   if @here.add(author) { @wall.join(author) }
+  @save(rows.mark(@wall), [author])
 }
 
 fn Game.leave(edit self, author: Author) {
   if @here.has(author) { @wall.leave(author) }
+  @save(rows.mark(@wall), [author])
   @here.retain(other => other != author)
 }
 
 fn Game.ponder(edit self, verse: Verse) {
   @join(verse.author)
   var words = List<Word>()
-  @compare_after((wall, _) => { words = wall.preview(verse).words })
+  @compare_after([verse.author], (wall, _) => { words = wall.preview(verse).words })
   @pondered[verse] = Seen { made_at: @model.tape.size, words }
 }
 
@@ -191,7 +226,7 @@ fn Game.expect_carved(edit self, verse: Verse, start: Int, was_overtaken: Bool =
   @line_count += 1
   number = @line_count
   @carved.push(verse)
-  @compare_after((wall, model) => {
+  @compare_after([verse.author], (wall, model) => {
     found_before = model.sightings.size
     model.write(verse, start, number)
     found = model.sightings[found_before..]
@@ -207,7 +242,7 @@ fn Game.expect_carved(edit self, verse: Verse, start: Int, was_overtaken: Bool =
 
 fn Game.expect_fresh_preview(edit self, verse: Verse) {
   var tx = Tx.for_test(), words = List<Word>()
-  @compare_after((wall, _) => {
+  @compare_after([verse.author], (wall, _) => {
     :out_of_date(fresh) = wall.write(edit tx, verse) else panic("the line got no fresh preview")
     words = fresh.words
   })
@@ -270,6 +305,7 @@ fn play(moves: [Move]) -> Game {
       :write_pondered(choice, reconnect_first) => game.write_pondered(choice, reconnect_first)
       :insist(draft, delays) => game.insist(draft.verse(), delays)
       :leave(player) => game.leave(player.name)
+      :restart(from_whole) => game.restart(from_whole)
     }
 
     expect view.verses(game.wall.stone) == game.model.verses()
@@ -318,6 +354,17 @@ test "they agree on a held-back line, whoever writes before each try and however
       Delay { line: lines[each(0..3)], ticks: 0 },
     ]),
   ])
+}
+
+test "they agree on a warned line, wherever two restarts come" {
+  mine = Draft { player: :bo, pieces: [:a, :b, :ab], repeats: 4 }
+  other = Draft { player: :ann, pieces: [:ba, :a, :b], repeats: 3 }
+  retry: Move = :write_pondered(0, false)
+  var moves: List<Move> = [:ponder(mine), :write(other), retry, :write(other), retry, retry]
+  position = each(1..5)
+  moves.insert(position + each(0, 1), :restart(each(false, true)))
+  moves.insert(position, :restart(each(false, true)))
+  _ = play(moves)
 }
 
 test "a watcher misses nothing of a push that makes over a thousand words" {

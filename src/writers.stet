@@ -1,5 +1,6 @@
 // Who is here, and what each name has previewed. A preview belongs to the author and not to their
 // connection, so it's still there if they come back.
+import bytes { Bytes }
 import shared_state { Table, Visitor }
 import ./preview { Booking }
 import ./refusal { Refusal }
@@ -8,11 +9,13 @@ import ./verse { Author, Line, Verse }
 
 const max_bookings = 250  // for each name
 
-type Writer {
+pub type Writer {
   bookings: Map<Line, Booking> = Map(),  // for the lines that were previewed, oldest first
   forgotten_at: Size? = none,            // when the latest preview that didn't fit there was made
   left_at: Size? = none,                 // none while they're connected
 }
+
+pub Writer is Bytes
 
 // Past `max_names`, a name is dropped as it leaves, even if it has previews.
 pub type Writers {
@@ -180,5 +183,26 @@ pub fn Writers.release_absent(edit self, disk: Stone) {
     if @by_name.at(author).left_at is some(step) and disk.has_rival_since(author, step) {
       @by_name.remove(author)
     }
+  }
+}
+
+// ## Saving
+
+pub fn Writers.names(self) -> List<Author> { @by_name.keys() }
+
+pub fn Writers.row(self, author: Author) -> Writer? { @by_name.get(author) }
+
+pub fn Writers.restore(edit self, author: Author, take row: Writer?) {
+  if take row is some(writer) { @by_name.put(author, writer) } else { @by_name.remove(author) }
+}
+
+pub fn Writers.restore_dropped_at(edit self, step: Size) { @dropped_at = step }
+
+// A restart loses every connection. Those without previews go first, since that makes room for the
+// others. The order is fixed, so that loading the wall again drops the same names.
+pub fn Writers.leave_all(edit self, disk: Stone) {
+  here = @by_name.keys_where((_, writer) => writer.left_at is none)
+  for author in here.sorted_by(name => (not @by_name.at(name).bookings.is_empty(), name)) {
+    @leave(author, disk)
   }
 }

@@ -91,3 +91,15 @@ test "a visitor who previews nothing makes no difference to the players" (
     }
   }
 }
+
+test "at a restart, those without previews make room for those who have some" {
+  var writers = Writers.new(max_names: 1)
+  disk = Stone.new()
+  previewer = each("ann", "bo", "cy")
+  for name in ["ann", "bo", "cy"] { writers.join(name) }
+  writers.book(Verse { author: previewer, line: "moth" }, preview.book(disk))
+
+  writers.leave_all(disk)
+  expect writers.names() == [previewer] and not writers.is_here(previewer)
+  expect writers.booking(Verse { author: previewer, line: "moth" }) is not none
+}
