@@ -1,16 +1,17 @@
-// spiral --listen HOST:PORT --words FILE [--tick 5s]
+// spiral --listen HOST:PORT --words FILE [--tick 5s] [--data FOLDER]
 //
 // A poetry wall on a turning disk. README.md describes the game and its commands.
 
 import cli
 import io
 import net
-import shared_state
 import tasks
 import server/listener
-import ./dictionary
+import ./dictionary { Dictionary }
+import ./journal
+import ./keeper { Keeper, Shared }
 import ./talk
-import ./wall { Shared }
+import ./wall
 
 // Every line is carved by the one function that's proved to sign it with its writer's name.
 claim never uses wall.Wall.write except [talk.Session.write]
@@ -18,26 +19,39 @@ claim never uses wall.Wall.write except [talk.Session.write]
 // Nothing else takes a preview, which would replace the one that its writer saw.
 claim never uses wall.Wall.preview except [talk.Session.preview, wall.Wall.write]
 
-data Options is cli.Cli {
+data Options {
   listen: net.Address,  // where players connect
   words: cli.File,      // the words to look for, one on each line
   tick: Duration = 5s,  // how often the text creeps outward
+  folder: cli.File?,    // where the wall is saved
 }
+
+Options is cli.Cli { folder as "--data" }
 
 // A change panics if memory is short. Then the stone stands still, and the poem can still be read.
 fn keep_ticking(interval: Duration) {
   while tasks.sleep(interval) is :woke {
     tasks.isolated(
-      () => shared_state.change(Shared, (wall, tx) => wall.tick(edit tx))
+      () => keeper.change(none, (wall, tx) => wall.tick(edit tx))
     ) catch tasks.StopReport(why) {
       Log.line("a tick was skipped: {why}")
     }
   }
 }
 
+fn open_wall(take list: Dictionary, folder: cli.File?) -> Keeper {
+  given = folder else return keeper.new(wall.new(list), none)
+  (log, state) = journal.open(given.path(), list) catch why {
+    Log.line("--data {given}: {why}")
+    tasks.quit(1)
+  }
+
+  keeper.new(state, log)
+}
+
 // The exit code is 2 for a bad option, and 1 for any other failure.
 fn main() {
-  Options { listen: address, words, tick } = cli.read<Options>("spiral")
+  Options { listen: address, words, tick, folder } = cli.read<Options>("spiral")
   if tick <= 0s { fail cli.invalid("spiral", "--tick has to be more than 0s") }
 
   list = dictionary.parse(io.read(words.path()))
@@ -47,7 +61,7 @@ fn main() {
 
   Log.line("looking for {list.words.size} words")
 
-  with Shared = wall.new(list) {
+  with Shared = open_wall(list, folder) {
     has_listened = listener.serve(
       address.host,
       address.port,

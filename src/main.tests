@@ -2,6 +2,7 @@
 // race can be repeated.
 import tasks
 import server/scenarios { checkpoint, close, send_sigterm, wait, write_bytes, write_bytes_until }
+import server/scenarios { kill, power_loss, start }
 import ./command
 
 // The ticks are a minute apart, so the text only creeps when a test waits for it.
@@ -388,15 +389,19 @@ fn held_back_with(word_count: Int) -> Text {
     + " if you `write` within 12 ticks\n"
 }
 
-// Begins at step 73, where ann has spoiled bo's preview of `rain` and his line has been held back.
+// Ends at step 73, where ann has spoiled bo's preview of `rain` and his line has been held back.
+fn hold_rain_back() {
+  join("ann")
+  join("bo")
+  _ = ask("ann", "write the moon is a slow wheel over the water")
+  _ = ask("bo", "preview {rain}")
+  expect ask("ann", "write a heron stands in the shallows").contains("ok: step 73, carved")
+  expect ask("bo", "write").ends_with(held_back_with(8))
+}
+
 fn with_rain_held_back(scenario: fn()) {
   with_server(words: sample_words.utf8_lossy(), () => {
-    join("ann")
-    join("bo")
-    _ = ask("ann", "write the moon is a slow wheel over the water")
-    _ = ask("bo", "preview {rain}")
-    expect ask("ann", "write a heron stands in the shallows").contains("ok: step 73, carved")
-    expect ask("bo", "write").ends_with(held_back_with(8))
+    hold_rain_back()
     scenario()
   })
 }
@@ -632,6 +637,132 @@ test "a line that was held back isn't listed until it's carved" with scenarios {
     expect ask("bo", "mine") == "ok: 0 of 0 shown\n"
     _ = ask("bo", "write")
     expect ask("bo", "mine").starts_with("  (3) bo: {rain}\n")
+  })
+}
+
+// ## Restarts
+
+fn saving_options(tick: Str = "1m", words: Str = "words.txt") -> List<Text> {
+  ["--listen", "127.0.0.1:8090", "--words", words, "--tick", tick, "--data", "wall"]
+}
+
+fn with_saved_wall(scenario: fn()) {
+  scenarios.run(main, autostart: false, files: [("words.txt", sample_words)], () => {
+    start(saving_options())
+    scenario()
+  })
+}
+
+fn rejoin() {
+  for name in ["ann", "bo"] {
+    close(name)
+    join(name)
+  }
+}
+
+// However the server ends, ann and bo join the next one.
+fn restart() {
+  match each("kill", "power cut", "shutdown") {
+    "kill" => kill()
+    "power cut" => power_loss()
+    else => send_sigterm()
+  }
+
+  start([])
+  rejoin()
+}
+
+test "after a restart the wall goes on where it stopped, whatever the tick" with scenarios {
+  with_saved_wall(() => {
+    write_moon_and_rain()
+    kill()
+    wait(5m)
+    start(saving_options(tick: "10s"))
+    rejoin()
+    expect ask("ann", "verses")
+      == "  ann: {moon}\n  bo: {rain}\nok: step 93, the lines on the stone, oldest first\n"
+    expect ask("ann", "poem") == "  (1)\n    the\nok: the poem has 1 word in 1 stanza\n"
+
+    wait(300s)
+    restart()
+    expect ask("ann", "verses").contains("ok: step 123, ")
+    expect ask("ann", "poem") == "  (1)\n    the sea\nok: the poem has 2 words in 1 stanza\n"
+    expect ask("ann", "lines 2") == "{rain_with_words}ok: 1 of 2 shown\n"
+  })
+}
+
+test "a preview outlasts a restart, but a bare write needs one on its connection" with scenarios {
+  with_saved_wall(() => {
+    join("ann")
+    join("bo")
+    _ = ask("ann", "write {moon}")
+    _ = ask("bo", "preview {rain}")
+    restart()
+    expect ask("bo", "write") == "no: give a line, or `preview` one first\n"
+    expect ask("bo", "write {rain}")
+      == "  the      step 91, spoke 11, by bo, ann\nok: step 93, carved \"{rain}\"\n"
+  })
+}
+
+test "a warning outlasts a restart" with scenarios {
+  with_saved_wall(() => {
+    hold_rain_back()
+    restart()
+    _ = ask("ann", "write and waits")
+    if each(false, true) { restart() }
+    expect_rain_overtaken(ask("bo", "write {rain}"))
+  })
+}
+
+test "a warning that was lost while its writer was away doesn't come back" with scenarios {
+  with_saved_wall(() => {
+    hold_rain_back()
+    if each("quit", "lost at a restart") == "quit" {
+      _ = ask("bo", "quit")
+    } else {
+      kill()
+      start([])
+      close("ann")
+      join("ann")
+    }
+
+    _ = ask("ann", "write and waits")
+    restart()
+    expect_carved_at(126, rain, ask("bo", "write {rain}"))
+  })
+}
+
+test "a restart doesn't change which preview is forgotten next, or that one was" with scenarios {
+  with_saved_wall(() => {
+    join("ann")
+    join("bo")
+    preview_numbers("ann", 251)
+    restart()
+    expect ask("ann", "write 0").starts_with("no: a preview of that line may have been forgotten")
+    expect ask("ann", "write 2") == "ok: step 13, carved \"2\"\n"
+    expect ask("ann", "write 1").starts_with("no: a preview of that line may have been forgotten")
+  })
+}
+
+test "lines are read back after a restart" with scenarios {
+  with_saved_wall(() => {
+    write_moon_and_rain()
+    restart()
+    _ = ask("ann", "write {heron}")
+    expect_three_lines_read_back()
+  })
+}
+
+test "without --data, a restart begins a new wall, and no file is made" with scenarios {
+  with_server(() => {
+    join("ann")
+    join("bo")
+    _ = ask("ann", "write {moon}")
+    expect ask("ann", "mine") == "  (1) ann: {moon}\nok: 1 of 1 shown\n"
+    restart()
+    expect ask("ann", "verses").starts_with("ok: step 0, ")
+    expect ask("ann", "lines") == "ok: 0 of 0 shown\n"
+    expect scenarios.main_host().edit_disk(disk => disk.files.keys()) == ["words.txt"]
   })
 }
 

@@ -1,18 +1,18 @@
 // Handles one connection: it reads each line, runs its command, and sends the reply.
 import net
-import shared_state
 import tasks
 import server/config
 import server/listener
 import server/rate
 import ./command { Command }
+import ./keeper
 import ./picture
 import ./preview { ticks_to_decide }
 import ./refusal { Refusal }
 import ./stone { Spoke, spoke_count }
 import ./verse { Author, Line, Verse }
 import ./view
-import ./wall { Preview, Push, Shared, Wall }
+import ./wall { Preview, Push, Wall }
 
 const max_line_size = 1024
 const max_news_per_send = 100
@@ -36,7 +36,9 @@ pub const options: listener.Options = listener.Options {
 // However the connection ends, its Writer is dropped, and that frees the name.
 unique type Writer { name: Author } cleanup leave(name)
 
-fn leave(name: Author) { shared_state.change(Shared, (wall, _) => wall.leave(name)) }
+fn leave(name: Author) {
+  keeper.change(name, is_shown: false, (wall, _) => wall.leave(name))
+}
 
 // What belongs to one connection, and nobody else sees.
 type Session {
@@ -73,11 +75,11 @@ fn Session.next_line(edit self, edit connection: listener.Connection) -> List<u8
   }
 }
 
-fn news_count() -> Size { shared_state.read(Shared, wall => wall.news.count) }
+fn news_count() -> Size { keeper.read(wall => wall.news.count) }
 
 fn Session.take_news(edit self) -> Text {
   seen = @news_seen else return ""
-  update = shared_state.read(Shared, wall => wall.news.since(seen, max_news_per_send))
+  update = keeper.read(wall => wall.news.since(seen, max_news_per_send))
   @news_seen = seen + update.missed + update.events.size
   view.update(update).map(line => "* {line}\n").join("")
 }
@@ -98,7 +100,7 @@ fn Session.run(edit self, request: Command) -> Text {
   claim Wall.tick never called
   claim if request is not :write(_) { Wall.write never called }
   claim if succeeds and request is not :write(_) | :join(_) | :preview(_) {
-    shared_state.change never called
+    keeper.change never called
   }
 
   // A line is tried once, so one that's held back waits until its writer has seen why.
@@ -156,7 +158,7 @@ fn Session.join(edit self, name: Author) -> Text {
   claim before Wall.join(_, author) { author == name }
 
   if @writer is not none { fail Refusal.already_joined }
-  shared_state.change(Shared, (wall, _) => wall.join(name))
+  keeper.change(name, is_shown: false, (wall, _) => wall.join(name))
   @writer = Writer { name }
   ok("welcome, {name}")
 }
@@ -188,7 +190,7 @@ fn Session.preview(edit self, line: Line) -> Text {
   // This stops short of the limit on changes, which leaves room to join and write. A line frees the
   // previews of those who have left.
   if not config.has_memory_for_growth() { fail Refusal.no_room }
-  shown = shared_state.change(Shared, (wall, _) => wall.preview(verse))
+  shown = keeper.change(verse.author, (wall, _) => wall.preview(verse))
   @last_previewed = line
   ok(summary(shown), shown.words.map(view.word))
 }
@@ -198,10 +200,10 @@ fn Session.write(edit self, line: Line) -> Text {
     verse.line == line and verse.author == (old @writer)?.name
   }
 
-  claim shared_state.change.calls.size <= 1
+  claim keeper.change.calls.size <= 1
 
   verse = @sign(line, write_pace)
-  (outcome, step) = shared_state.change(Shared, (wall, tx) => {
+  (outcome, step) = keeper.change(verse.author, (wall, tx) => {
     claim Wall.write.calls.size == 1
 
     (wall.write(edit tx, verse), wall.stone.steps)
@@ -235,11 +237,11 @@ fn Session.look(self) -> Text {
 }
 
 fn show(title: Str, draw: pure fn(Wall) -> List<Text>) -> Text {
-  shared_state.read(Shared, wall => ok("step {wall.stone.steps}, {title}", draw(wall)))
+  keeper.read(wall => ok("step {wall.stone.steps}, {title}", draw(wall)))
 }
 
 fn read_poem(from: Int?) -> Text {
-  shared_state.read(Shared, wall => {
+  keeper.read(wall => {
     words = count_words(wall.poem.word_count)
     stanzas = wall.poem.stanza_count().with_noun("stanza", "stanzas")
     ok("the poem has {words} in {stanzas}", wall.poem.page(from))
@@ -247,7 +249,7 @@ fn read_poem(from: Int?) -> Text {
 }
 
 fn read_lines(author: Author?, from: Int?) -> Text {
-  shared_state.read(Shared, wall => {
+  keeper.read(wall => {
     page = wall.archive.page(author, from)
     rows = page.carvings.flat_map(carving => view.carving(carving, wall.words_of(carving)))
     ok("{page.carvings.size} of {page.total} shown", rows)

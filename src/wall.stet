@@ -1,6 +1,5 @@
-// The state that all connections share. A change runs on a draft, so if it fails or panics, the
-// wall stays as it was and the other connections carry on.
-import shared_state { SharedState, Tx, Visitor }
+// The state that all connections share, and the rules by which it changes.
+import shared_state { Tx, Visitor }
 import tasks
 import ./archive { Archive, Carving }
 import ./dictionary { Dictionary }
@@ -12,8 +11,6 @@ import ./preview { Booking }
 import ./stone { Stone }
 import ./verse { Author, Verse }
 import ./writers { Writers }
-
-pub shared port Shared = SharedState<Wall>
 
 pub const news_added = tasks.Notify.new()
 
@@ -84,16 +81,14 @@ pub type Wall {
 
 spec fn Wall.new_words(self) -> [Word] { @poem.added[@resumed_words..] }
 
-fn Wall.visit_tables(edit self, edit visitor: Visitor) {
+pub fn Wall.visit_tables(edit self, edit visitor: Visitor) {
   @poem.visit_tables(edit visitor)
   @news.visit_tables(edit visitor)
   @archive.visit_tables(edit visitor)
   @writers.visit_tables(edit visitor)
 }
 
-pub fn new(take list: Dictionary) -> SharedState<Wall> {
-  shared_state.new(Wall { list: Frozen.of(list) }, Wall.visit_tables)
-}
+pub fn new(take list: Dictionary) -> Wall { Wall { list: Frozen.of(list) } }
 
 // Goes on from the parts of a wall that was saved. The news begins afresh.
 pub fn resume(

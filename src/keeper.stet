@@ -1,0 +1,57 @@
+// The one way to the wall that all connections share. A change runs on a draft, so if it fails or
+// panics, the wall stays as it was and the other connections carry on.
+//
+// With a journal, a change is committed and saved in one call, during which no other task runs. So
+// whatever a player is shown is already on disk.
+import shared_state { Draft, Request, Response, SharedState, Tx }
+import tasks
+import ./journal { Journal }
+import ./verse { Author }
+import ./wall { Wall }
+
+// Coming and going has no pace, so it shares a save with the next change, or with this many names.
+const max_unsaved_names = 100
+
+pub type Keeper { state: SharedState<Wall>, journal: Journal? }
+
+pub shared port Shared = Keeper { handle, commit }
+
+pub fn new(take state: Wall, take saved_in: Journal?) -> Keeper {
+  Keeper { state: shared_state.new(state, Wall.visit_tables), journal: saved_in }
+}
+
+fn Keeper.handle(edit self, request: Request) -> Response<Wall> { @state.handle(request) }
+
+// Returns false if the draft is out of date, and has to be made again.
+fn Keeper.commit(edit self, take draft: Draft<Wall>, author: Author?, is_shown: Bool) -> Bool {
+  if shared_state.commit_with(edit @state, draft, () => true) is none { return false }
+
+  edit log = @journal else return true
+  if author is some(name) { log.note_name(name) }
+  if is_shown or log.unsaved_names.size >= max_unsaved_names {
+    log.save(shared_state.current(@state)) catch e {
+      Log.line("stopping, since the wall can't be saved: {e.detail()}")
+      tasks.quit(1)
+    }
+  }
+
+  true
+}
+
+pub fn read<R: Owned, E>(f: pure fn(Wall) -> R fails E) -> R fails E {
+  shared_state.read_with(request => Shared.handle(request), f)
+}
+
+// `author` is whose previews it may change. Pass false for `is_shown` only if they come or go,
+// which a crash can't take back, since everyone leaves then anyway.
+pub fn change<R: Owned, E>(
+  author: Author?,
+  is_shown: Bool = true,
+  f: pure fn(edit Wall, edit Tx) -> R fails E,
+) -> R fails E {
+  shared_state.change_with(
+    request => Shared.handle(request),
+    (draft, answer) => if Shared.commit(draft, author, is_shown) { some(answer) } else { none },
+    f,
+  )
+}
