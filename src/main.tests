@@ -766,6 +766,192 @@ test "without --data, a restart begins a new wall, and no file is made" with sce
   })
 }
 
+// ## Refusing to start
+
+fn files_on_disk() -> Map<Text, List<u8>> { scenarios.main_host().edit_disk(disk => disk.files) }
+
+fn expect_refusal(reason: Str, options: Str = "--words words.txt --data wall") {
+  before = files_on_disk()
+  outcome = scenarios.run_command("--listen 127.0.0.1:8091 {options}")
+  expect outcome.exit_code == 1 and outcome.stderr.contains(reason)
+  expect files_on_disk() == before
+}
+
+test "a folder belongs to one server at a time, and to its word list" with scenarios {
+  with_saved_wall(() => {
+    join("ann")
+    _ = ask("ann", "write {moon}")
+    expect_refusal("another server is using the folder")
+    expect ask("ann", "preview {heron}").contains("ok: ")
+    kill()
+
+    words = sample_words.utf8_lossy().lines().map(word => "{word}")
+    scenarios.write_file("fewer.txt", words.filter(word => word != "sea").join("\n"))
+    expect_refusal("the word list differs", "--words fewer.txt --data wall")
+
+    scenarios.write_file("same.txt", (words.reversed() + ["a", words[0]]).join("\n").upper_ascii())
+    start(saving_options(words: "same.txt"))
+    connect("reader")
+    expect ask("reader", "verses")
+      == "  ann: {moon}\nok: step 41, the lines on the stone, oldest first\n"
+  })
+}
+
+test "a wall that's damaged, or isn't there, is left alone" with scenarios {
+  with_saved_wall(() => {
+    write_moon_and_rain()
+    kill()
+
+    var saved = scenarios.read_file_bytes("wall/wall.0") else panic("the wall wasn't saved")
+    saved[(saved.find_bytes("slow wheel") else panic("the line wasn't saved"))] = 'g'
+    scenarios.write_file("wall/wall.0", saved)
+    expect_refusal("can't read or write the wall")
+    expect_refusal("can't read or write the wall", "--words words.txt --data words.txt")
+
+    scenarios.write_file("letters/ann.txt", "dear bo")
+    expect_refusal("can't read a wall", "--words words.txt --data letters")
+  })
+}
+
+test "a server that can't write doesn't start, and the wall waits for one that can" with scenarios {
+  with_saved_wall(() => {
+    write_moon_and_rain()
+    kill()
+
+    scenarios.set_disk_fault(each(:full, :error))
+    outcome = scenarios.run_command(saving_options().join(" "))
+    expect outcome.exit_code == 1 and outcome.stderr.contains("can't read or write the wall")
+
+    scenarios.set_disk_fault(:ok)
+    start([])
+    rejoin()
+    _ = ask("ann", "write {heron}")
+    expect_three_lines_read_back()
+  })
+}
+
+// ## Crashes
+
+test "if a save fails, the server stops before anyone sees the change" with scenarios {
+  with_saved_wall(() => {
+    write_moon_and_rain()
+    _ = ask("bo", "watch")
+    since = checkpoint()
+    scenarios.set_disk_fault(:error)
+    match each("write", "preview", "tick") {
+      "tick" => wait(1m)
+      verb => { expect ask("ann", "{verb} {heron}") == "" }
+    }
+
+    expect hear("bo") == ""
+    expect since.exit_codes() == [1] and since.was_logged("the wall can't be saved")
+
+    scenarios.set_disk_fault(:ok)
+    power_loss()
+    start([])
+    rejoin()
+    expect ask("ann", "verses").contains("ok: step 93, ")
+  })
+}
+
+// The step that a reply gives as the stone's, or 0 if it gives none.
+fn stone_step(reply: Str) -> Int {
+  rest = reply.cut_text("ok: step ").1 else return 0
+  rest.cut(',').0.to_int() else panic("that isn't a step")
+}
+
+// The rows that stand for words, without their margins.
+fn word_rows(text: Str) -> List<Text> {
+  text.lines().filter(row => row.contains(", by ")).map(row => "{row.trim_prefix("*").trim()}")
+}
+
+test "whatever fails, nothing that was shown is taken back or repeated" with scenarios {
+  set_time_limit(120s)
+  with_saved_wall(() => {
+    // Recovery can take a minute, in which no line may leave the rim.
+    start(saving_options(tick: "1s"))
+    join("ann")
+    join("bo")
+    connect("cy")
+    _ = ask("cy", "watch")
+    _ = ask("ann", "write {moon}")
+
+    // A blank line stands for listening, which lasts for a tick.
+    scripts = [("ann", ["write {heron}"]), ("bo", ["write {rain}", "verses"]), ("cy", ["", "look"])]
+    shown = simulate(() => tasks.map(scripts, ((name, lines)) => {
+      lines.map(line => if line == "" { hear(name) } else { ask(name, line) }).join("")
+    }))
+
+    told = shown.join("") + hear("cy")
+
+    power_loss()
+    start(saving_options(tick: "1h"))
+    connect("reader")
+    kept = ask("reader", "lines")
+    expect kept.count(moon) == 1
+    for line in [rain, heron] {
+      expect kept.count(line) == 1 or (kept.count(line) == 0 and not told.contains("\"{line}\""))
+      expect ask("reader", "verses").contains(line) == kept.contains(line)
+    }
+
+    words = word_rows(kept)
+    expect Set.of(words).size == words.size and word_rows(told).all(word => words.has(word))
+    expect ask("reader", "poem").contains("the poem has {words.size} word")
+    expect told.lines().all(row => stone_step(row) <= stone_step(ask("reader", "verses")))
+  })
+}
+
+test "a crash while a wall is first made or loaded is no reason to refuse it" with scenarios {
+  scenarios.run(main, autostart: false, files: [("words.txt", sample_words)], () => {
+    is_new = each(true, false)
+    if not is_new {
+      start(saving_options())
+      write_moon_and_rain()
+      kill()
+    }
+
+    simulate(() => start(saving_options(tick: "1h")))
+    power_loss()
+    start([])
+    connect("reader")
+    expect stone_step(ask("reader", "verses")) == if is_new { 0 } else { 93 }
+  })
+}
+
+fn folder_size() -> Int { files_on_disk().values().sum(contents => contents.size) }
+
+// A stone full of letters with a long name makes large records, so a few lines fill the log.
+test "a crash while the whole wall takes the place of its records loses nothing" with scenarios {
+  set_time_limit(120s)
+  with_saved_wall(() => {
+    start(saving_options(tick: "1h"))
+    write_moon_and_rain()
+    _ = ask("bo", "preview reeds")
+    name = "z".repeat(16)
+    line = "z".repeat(60)
+    join(name)
+    _ = flood(name, "write {line}", 34)
+    expect folder_size() > 250_000
+
+    var reply = ""
+    if each("no faults", "faults") == "faults" {
+      reply = simulate(() => ask(name, "write {line}"))
+    } else {
+      reply = ask(name, "write {line}")
+      expect folder_size() < 50_000
+    }
+
+    power_loss()
+    start([])
+    rejoin()
+    expect ask("bo", "mine") == "{rain_with_words}ok: 1 of 1 shown\n"
+    expect is_held_back(ask("bo", "write reeds"))
+    step = stone_step(ask("bo", "verses"))
+    expect step == 93 + 35 * 62 or (step == 93 + 34 * 62 and not reply.contains("ok: "))
+    expect ask("bo", "lines").ends_with("ok: 5 of {2 + (step - 93) / 62} shown\n")
+  })
+}
+
 // ## Watching
 
 // What arrives within a second, without being asked for.
