@@ -7,6 +7,8 @@ const lines_per_page = 5
 // Lines are numbered from 1. `start` is how many steps came before the first character.
 pub data Carving { number: Size, verse: Verse, start: Size }
 
+fn Carving.is_by(self, author: Author?) -> Bool { author is none or @verse.author == author }
+
 // When the archive is full, its oldest line is forgotten.
 pub type Archive {
   latest: Table<Int, Carving> = Table(),  // by position, which is one less than the number
@@ -68,19 +70,27 @@ pub fn Archive.page(self, author: Author?, from: Int?) -> Page {
     none => result.carvings == kept.last_items(5)
   }
 
-  var positions = List<Int>()
+  first = from else 1
+  var positions = List<Int>(), total = 0
   for position in @forgotten..@count {
-    if author is none or @latest.at(position).verse.author == author { positions.push(position) }
+    invariant every earlier in positions { @forgotten <= earlier < position }
+    invariant total == @added[@forgotten..position].filter(it => it.is_by(author)).size
+    invariant positions.map(it => @added[it])
+      == @added[@forgotten..position]
+        .filter(it => it.is_by(author))
+        .filter(it => it.number >= first)
+
+    carving = @latest.at(position)
+    if not carving.is_by(author) { continue }
+    total += 1
+    if carving.number >= first { positions.push(position) }
   }
 
-  total = positions.size
-  if from is some(number) {
-    positions.retain(position => position + 1 >= number)
-    positions.truncate(lines_per_page)
+  shown = if from is none {
+    positions.last_items(lines_per_page)
+  } else {
+    positions.first_items(lines_per_page)
   }
 
-  Page {
-    carvings: positions.last_items(lines_per_page).map(position => @latest.at(position)),
-    total,
-  }
+  Page { carvings: shown.map(position => @latest.at(position)), total }
 }

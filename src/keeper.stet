@@ -24,6 +24,9 @@ fn Keeper.handle(edit self, request: Request) -> Response<Wall> { @state.handle(
 
 // Returns false if the draft is out of date, and has to be made again.
 fn Keeper.commit(edit self, take draft: Draft<Wall>, author: Author?, is_shown: Bool) -> Bool {
+  // **Nothing unsaved is shown.** Other tasks only run again once the change has been saved.
+  claim if result and is_shown and old @journal is not none { Journal.save returned _ }
+
   if shared_state.commit_with(edit @state, draft, () => true) is none { return false }
 
   edit log = @journal else return true
@@ -49,6 +52,8 @@ pub fn change<R: Owned, E>(
   is_shown: Bool = true,
   f: pure fn(edit Wall, edit Tx) -> R fails E,
 ) -> R fails E {
+  claim before Shared.commit(_, name, must_save) { name == author and must_save == is_shown }
+
   shared_state.change_with(
     request => Shared.handle(request),
     (draft, answer) => if Shared.commit(draft, author, is_shown) { some(answer) } else { none },

@@ -5,6 +5,7 @@
 import cli
 import io
 import net
+import shared_state
 import tasks
 import server/listener
 import ./dictionary { Dictionary }
@@ -19,6 +20,9 @@ claim never uses wall.Wall.write except [talk.Session.write]
 // Nothing else takes a preview, which would replace the one that its writer saw.
 claim never uses wall.Wall.preview except [talk.Session.preview, wall.Wall.write]
 
+// Every change goes through the one function that's proved to save it.
+claim never uses shared_state.commit_with except [keeper.Keeper.commit]
+
 data Options {
   listen: net.Address,  // where players connect
   words: cli.File,      // the words to look for, one on each line
@@ -30,6 +34,8 @@ Options is cli.Cli { folder as "--data" }
 
 // A change panics if memory is short. Then the stone stands still, and the poem can still be read.
 fn keep_ticking(interval: Duration) {
+  claim before keeper.change(_, is_shown) { is_shown }
+
   while tasks.sleep(interval) is :woke {
     tasks.isolated(
       () => keeper.change(none, (wall, tx) => wall.tick(edit tx))

@@ -66,7 +66,7 @@ pub fn Poem.add(edit self, take word: Word) {
   @words.put(@word_count, word)
   @word_count += 1
 
-  first = @first_kept()
+  first = @forgotten_stanzas * stanza_size
   if @word_count - first > @max_stanzas * stanza_size {
     for position in first..first + stanza_size { @words.remove(position) }
     @forgotten_stanzas += 1
@@ -109,12 +109,20 @@ pub fn Poem.made_by(self, verse: Verse, start: Size) -> List<Word> {
   claim result == @added[@first_kept()..].filter(word => is_made_by(word, verse, start))
 
   gone_at = start + verse.line.size + stone.slot_count
+  from = @position_after(start)
+  to = @position_after(gone_at)
+  prove @added[@first_kept()..from].filter(word => is_made_by(word, verse, start)) == []
+  prove @added[to..].filter(word => is_made_by(word, verse, start)) == []
+
   var words = List<Word>()
-  for position in @position_after(start)..@position_after(gone_at) {
+  for position in from..to {
+    invariant words == @added[@first_kept()..position].filter(it => is_made_by(it, verse, start))
+
     word = @words.at(position)
     if is_made_by(word, verse, start) { words.push(word) }
   }
 
+  prove @added[@first_kept()..] == @added[@first_kept()..to] + @added[to..]
   words
 }
 

@@ -185,6 +185,9 @@ fn Session.preview(edit self, line: Line) -> Text {
   // A preview that was asked for starts over.
   claim before Wall.preview(_, _, is_warning) { not is_warning }
 
+  // It's saved before it's shown.
+  claim before keeper.change(author, is_shown) { is_shown and author == (old @writer)?.name }
+
   verse = @sign(line, preview_pace)
 
   // This stops short of the limit on changes, which leaves room to join and write. A line frees the
@@ -201,6 +204,7 @@ fn Session.write(edit self, line: Line) -> Text {
   }
 
   claim keeper.change.calls.size <= 1
+  claim before keeper.change(author, is_shown) { is_shown and author == (old @writer)?.name }
 
   verse = @sign(line, write_pace)
   (outcome, step) = keeper.change(verse.author, (wall, tx) => {

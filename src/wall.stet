@@ -67,7 +67,7 @@ pub type Wall {
   // Only a tick or a line moves the text.
   claim every method except [tick, write] { @stone.steps == old @stone.steps }
 
-  claim every method except [write] { identical(@archive, old @archive) }
+  claim every method except [write] { @archive.added == old @archive.added }
 
   // Nothing rewrites what has been fed in, or changes the list.
   claim every method {
@@ -297,5 +297,21 @@ pub fn Wall.write(edit self, edit tx: Tx, verse: Verse) -> Outcome {
 
 // The words that a line has made so far, and that the poem still keeps.
 pub fn Wall.words_of(self, carving: Carving) -> List<Word> {
+  spec verse = carving.verse
+  spec start = carving.start
+  claim result
+    == @poem.added[@poem.first_kept()..].filter(word => preview.is_made_by(word, verse, start))
+
+  // **Reading back.** Once a line of this run has left the rim, a word that it made is only missing
+  // if the poem has forgotten it.
+  claim if @resumed_at <= start and start + verse.line.size + 336 <= @stone.steps {
+    every word: Word {
+      if preview.is_made_by(word, verse, start)
+          and harvest.is_harvestable(word, @stone.tape, @list.value) {
+        result.has(word) or @poem.added[..@poem.first_kept()].has(word)
+      }
+    }
+  }
+
   @poem.made_by(carving.verse, carving.start)
 }
