@@ -54,9 +54,24 @@ pub fn change<R: Owned, E>(
 ) -> R fails E {
   claim before Shared.commit(_, name, must_save) { name == author and must_save == is_shown }
 
-  shared_state.change_with(
+  outcome = shared_state.change_with(
     request => Shared.handle(request),
     (draft, answer) => if Shared.commit(draft, author, is_shown) { some(answer) } else { none },
     f,
   )
+
+  free_removed_rows()
+  outcome
+}
+
+type Abandoned {}
+
+// The rows that a commit removes are only freed as the next draft is made, and a preview may need
+// their room before then. This draft fails, since one that returns would panic if memory is short.
+fn free_removed_rows() {
+  shared_state.change_with(
+    request => Shared.handle(request),
+    (_, _) => some(()),
+    (_, _) => { fail Abandoned {} },
+  ) catch _ {}
 }
