@@ -9,16 +9,12 @@ import unix
 fn server_port() -> net.Port { settings.port("PORT") else panic("PORT isn't set") }
 
 // Starts the server on the list in words.txt, and waits until it's listening.
-pub fn start(tick: Literal, memory: Setting) -> exec.Child {
+pub fn start(tick: Literal, memory: Setting, folder: Str? = none) -> exec.Child {
   program = Env.get("PROGRAM") else panic("PROGRAM isn't set")
-  command = exec.any_program(program, [
-    "--listen",
-    "127.0.0.1:{server_port()}",
-    "--words",
-    "words.txt",
-    "--tick",
-    tick,
-  ])
+  var options: List<Text> = ["--listen", "127.0.0.1:{server_port()}", "--words", "words.txt"]
+  options += ["--tick", tick]
+  if folder is some(name) { options += ["--data", name] }
+  command = exec.any_program(program, options)
   limit = exec.EnvVar { name: "STET_MEMORY", value: memory }
   :started(server) = exec.start(command, exec.Start {
     output: :pipe,
@@ -38,6 +34,10 @@ pub fn stop(server: exec.Child) {
   }
 }
 
+pub fn kill(server: exec.Child) {
+  if exec.stop(server, :kill, 10s) is :timed_out { panic("the server outlived a kill") }
+}
+
 // Reads up to the end of one reply, or returns none if the server hangs up.
 fn read_reply(client: net.Conn) -> Text? {
   var text = ""
@@ -51,7 +51,7 @@ fn read_reply(client: net.Conn) -> Text? {
 }
 
 pub fn try_ask(client: net.Conn, line: Str) -> Text? {
-  client.add("{line}\n".bytes)
+  client.add("{line}\n".bytes) catch _ { return none }
   read_reply(client)
 }
 
