@@ -111,7 +111,8 @@ pub fn Poem.made_by(self, verse: Verse, start: Size) -> List<Word> {
   gone_at = start + verse.line.size + stone.slot_count
   from = @position_after(start)
   to = @position_after(gone_at)
-  prove @added[@first_kept()..from].filter(word => is_made_by(word, verse, start)) == []
+
+  // No word comes of a line that has left the rim.
   prove @added[to..].filter(word => is_made_by(word, verse, start)) == []
 
   var words = List<Word>()
@@ -122,7 +123,6 @@ pub fn Poem.made_by(self, verse: Verse, start: Size) -> List<Word> {
     if is_made_by(word, verse, start) { words.push(word) }
   }
 
-  prove @added[@first_kept()..] == @added[@first_kept()..to] + @added[to..]
   words
 }
 

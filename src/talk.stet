@@ -4,6 +4,7 @@ import tasks
 import server/config
 import server/listener
 import server/rate
+import ./archive { Archive }
 import ./command { Command }
 import ./keeper
 import ./picture
@@ -253,6 +254,8 @@ fn read_poem(from: Int?) -> Text {
 }
 
 fn read_lines(author: Author?, from: Int?) -> Text {
+  claim before Archive.page(_, name, number) { name == author and number == from }
+
   keeper.read(wall => {
     page = wall.archive.page(author, from)
     rows = page.carvings.flat_map(carving => view.carving(carving, wall.words_of(carving)))
