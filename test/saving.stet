@@ -94,7 +94,7 @@ fn restart_full_poem() {
   for i in 0..7 { writers.push(harness.join("{i}".repeat(16))) }
   for number in 0..100 {
     _ = ask(writers[number % 7], "write {"a".repeat(60)}")
-    if folder_size("full") > 40_000_000 { panic("the folder is larger than README.md says") }
+    if folder_size("full") > 40_000_000 { panic("the folder has kept growing") }
   }
 
   questions = ["poem", "lines", "lines 1", "lines 88", "verses", "look"]
