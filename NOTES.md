@@ -1,9 +1,9 @@
 # Notes
 
 ## Open questions
-- Should `--data` take a folder that has other files in it, but no wall? Only a missing or empty one
-  is said to begin a new wall, so it's refused, in case the path is wrong or the wall's files were
-  lost. `lost+found` and names that begin with a dot don't count.
+- Should a line go straight in on a resting stone if its preview booked a later place? That only happens
+  when a restart adds or lowers `--rest` after the preview. Going straight in would break rule 5, and
+  holding it back rule 8, so it gets the blanks that are left, at most 12, and makes the words shown.
 
 ## Rules that must always hold
 1. My letters keep their order. None is changed, dropped or mixed with another line's, and they leave
@@ -19,10 +19,12 @@
    preview it again.
 8. With `--data`, no restart or crash takes back a line, word, step or preview that any player was
    shown, or repeats a line or word. A line whose `write` got no reply is there whole or not at all.
-9. With `--data`, a restart changes no answer. Play goes on as if everyone had just reconnected, and
-   all of these rules hold across it.
+9. With `--data`, a restart changes no answer, apart from what a new `--rest` does from then on. Play goes
+   on as if everyone had just reconnected, and all of these rules hold across it.
 10. Once my line has left the rim, `mine` lists exactly the words that it made, while the wall keeps the
     line and those words.
+11. No tick moves a resting stone, however long the wall is left.
+12. Without `--rest`, the stone never rests, and every answer is as it was before there was such an option.
 
 ## Other rules
 - An author is a name. One person who takes two names counts as two authors.
@@ -31,18 +33,23 @@
   or preview.
 - With `--data`, everyone who was here leaves at a restart, at the step where the wall stopped. Those
   without previews go first, so that the limit on names costs as few previews as it can.
+- `lost+found` and names that begin with a dot don't count as other files in the `--data` folder.
+- `--rest` isn't saved. A tick that finds the stone resting writes nothing to disk.
 - If a save fails, the server says why and exits with code 1. The command gets no reply.
 - The N of `lines` and `mine` may be 0 or negative. It's read before the name is checked, so `mine x`
   is refused for its number even without a name.
 - A name is 1 to 16 letters or digits. Names and lines are put in lower case, and a run of spaces in a
-  line becomes one blank. Two blanks go before a line that wasn't previewed.
-- A preview lasts 12 ticks. It books a place that far ahead, and the line goes exactly there. If the
-  writer is too late, or any line went in first, even their own, `write` holds the line back and gives
-  a fresh preview.
+  line becomes one blank. Two blanks go before a line that wasn't previewed, or none on a resting stone.
+- A preview books the place that 12 ticks would bring the stone to, and the line goes exactly there. If
+  the stone will be resting by then, that's where it rests, and the preview lasts as long as the rest does.
+- A preview keeps its place when `--rest` changes. If the stone no longer rests there, ticks can pass that
+  place in fewer than 12, and the writer is then too late.
+- If the writer is too late, or any line went in first, even their own, `write` holds the line back and
+  gives a fresh preview.
 - That fresh preview is the line's warning, whatever it was held back for. If someone else has added
-  text since, the next `write` of that line by that name carves it after two blanks, however many ticks
-  have passed, and its reply ends `, but someone else wrote first`. If nobody else has, the fresh
-  preview counts like any other, and one that replaces it is a warning too.
+  text since, the next `write` of that line by that name carves it like one that wasn't previewed, however
+  many ticks have passed, and its reply ends `, but someone else wrote first`. If nobody else has, the
+  fresh preview counts like any other, and one that replaces it is a warning too.
 - Each line has its own warning, which lasts as long as the wall keeps that preview. A `preview` of the
   line starts over, unless it's refused. A line whose preview is no longer kept never gets that ending.
 - Previews belong to a name, and outlast its connection, unless someone else adds text while it's away.
