@@ -704,6 +704,27 @@ test "a preview outlasts a restart, but a bare write needs one on its connection
   })
 }
 
+// Saved by the last build without `--rest`, after ann wrote `moon` and bo previewed `rain`. Most of
+// the log's unused room has been cut off.
+const wall_before_rest: [(Str, [u8])] = embed "wall_before_rest/"
+
+fn with_older_folder(options: [Text], scenario: fn()) {
+  scenarios.run(main, autostart: false, files: [("words.txt", sample_words)], () => {
+    for (name, contents) in wall_before_rest { scenarios.write_file("wall/{name}", contents) }
+    start(options)
+    scenario()
+  })
+}
+
+test "a folder from before `--rest` opens, and its preview still has its place" with scenarios {
+  with_older_folder(saving_options(), () => {
+    join("bo")
+    wait(1m * each(0, 12))
+    expect ask("bo", "write {rain}")
+      == "  the      step 91, spoke 11, by bo, ann\nok: step 93, carved \"{rain}\"\n"
+  })
+}
+
 test "a warning outlasts a restart" with scenarios {
   with_saved_wall(() => {
     hold_rain_back()
