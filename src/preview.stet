@@ -3,43 +3,49 @@
 // Which letters meet depends on how far apart they are in the groove, and that would change with
 // every tick that the writer spent thinking. So a preview is for a place a little way ahead.
 // Writing the line pushes in whatever blanks the ticks haven't yet, and it lands in that same
-// place.
+// place. It's never beyond where the stone will rest, since a line goes straight in there.
 import bytes { Bytes }
 import ./dictionary { Dictionary }
 import ./harvest { Word, is_harvestable }
 import ./motion
-import ./stone { Letter, Stone }
+import ./stone { Letter, Rest, Stone }
 import ./verse { Verse }
 
 pub const ticks_to_decide = 12
+
+type Blanks = u8 where it <= ticks_to_decide
 
 // A place for a line, which is promised only while the text just creeps toward it.
 pub type Booking {
   pub readonly made_at: Size,
   pub readonly is_warning: Bool,  // It came with a line that was held back, and wasn't asked for.
+
+  // The blanks that go before the line. Bookings that were saved without this all had 12.
+  blanks: Blanks = 12,
 }
 
 pub Booking is Bytes
 
-pub fn book(disk: Stone, is_warning: Bool = false) -> Booking {
-  Booking { made_at: disk.steps, is_warning }
+pub fn book(disk: Stone, rest: Rest? = none, is_warning: Bool = false) -> Booking {
+  blanks = min(disk.ticks_until_rest(rest) else ticks_to_decide, ticks_to_decide)
+  Booking { made_at: disk.steps, is_warning, blanks: u8(blanks) }
 }
 
 // The number of steps that come before the line's first character.
 pub fn Booking.start(self) -> Size {
-  claim result == @made_at + 12
+  claim @made_at <= result <= @made_at + 12
 
-  @made_at + ticks_to_decide
+  @made_at + @blanks
 }
 
 // A booking holds until its place has gone by, or a letter goes in ahead of it.
 pub fn Booking.holds(self, disk: Stone) -> Bool {
   claim result
-    == (@made_at <= disk.steps <= @made_at + 12
+    == (@made_at <= disk.steps <= @start()
       and every index in @made_at..disk.steps { disk.tape[index] is none })
 
   steps_since = disk.steps - @made_at
-  0 <= steps_since <= ticks_to_decide and disk.slots[..steps_since].all(slot => slot is none)
+  0 <= steps_since <= @blanks and disk.slots[..steps_since].all(slot => slot is none)
 }
 
 // A word belongs to the line that gave it its first letter. That's its newest, so text that comes

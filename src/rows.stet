@@ -8,7 +8,7 @@ import ./archive { Archive }
 import ./dictionary { Dictionary, Fingerprint }
 import ./harvest { Word }
 import ./poem { Poem }
-import ./stone { SavedStone, Stone }
+import ./stone { Rest, SavedStone, Stone }
 import ./verse { Author, Verse }
 import ./wall { Wall }
 import ./writers { Writer, Writers }
@@ -99,6 +99,6 @@ pub fn Loader.add(edit self, take row: Row) {
   }
 }
 
-pub fn Loader.finish(take self, take list: Dictionary) -> Wall {
-  wall.resume(list, take @stone, take @poem, take @archive, take @writers)
+pub fn Loader.finish(take self, take list: Dictionary, rest: Rest? = none) -> Wall {
+  wall.resume(list, take @stone, take @poem, take @archive, take @writers, rest)
 }

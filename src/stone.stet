@@ -99,6 +99,28 @@ pub fn Stone.has_rival_since(self, author: Author, step: Size) -> Bool {
   step < if author == @newest_author { @rival_step } else { @newest_step }
 }
 
+// ## Resting
+
+// How many slots at the hub have to be blank for the stone to rest. With none, it never does.
+pub type Rest = Int where line_gap <= it <= slot_count
+
+pub spec fn rests_at(tape: [Letter?], step: Int, rest: Rest?) -> Bool {
+  rest is some(count) and every slot in 0..count { in_slot(tape, step, slot) is none }
+}
+
+// How many more ticks would move the stone, or none if they all would.
+pub fn Stone.ticks_until_rest(self, rest: Rest?) -> Size? {
+  blanks = try rest
+  newest_slot = @slots[..blanks].find_where(slot => slot is not none) else return 0
+  blanks - newest_slot
+}
+
+pub fn Stone.is_resting(self, rest: Rest?) -> Bool {
+  claim result == rests_at(@tape, @steps, rest)
+
+  @ticks_until_rest(rest) == 0
+}
+
 // ## Saving
 
 // All that a stone holds, apart from its tape.

@@ -8,7 +8,7 @@ import ./motion
 import ./news { News }
 import ./poem { Poem }
 import ./preview { Booking }
-import ./stone { Stone }
+import ./stone { Rest, Stone }
 import ./verse { Author, Verse }
 import ./writers { Writers }
 
@@ -16,6 +16,7 @@ pub const news_added = tasks.Notify.new()
 
 pub type Wall {
   list: Frozen<Dictionary>,  // frozen, so that a change doesn't copy it
+  rest: Rest?,
   pub readonly stone: Stone = Stone.new(),
   pub readonly poem: Poem = Poem.new(),
   pub readonly news: News = News.new(),
@@ -69,11 +70,12 @@ pub type Wall {
 
   claim every method except [write] { @archive.added == old @archive.added }
 
-  // Nothing rewrites what has been fed in, or changes the list.
+  // Nothing rewrites what has been fed in, or changes the list or when the stone rests.
   claim every method {
     old @stone.steps <= @stone.steps
       and @stone.tape[..old @stone.steps] == old @stone.tape
       and identical(@list, old @list)
+      and @rest == old @rest
       and identical(@resumed_at, old @resumed_at)
       and identical(@resumed_words, old @resumed_words)
       and identical(@resumed_writers, old @resumed_writers)
@@ -88,7 +90,9 @@ pub fn Wall.visit_tables(edit self, edit visitor: Visitor) {
   @writers.visit_tables(edit visitor)
 }
 
-pub fn new(take list: Dictionary) -> Wall { Wall { list: Frozen.of(list) } }
+pub fn new(take list: Dictionary, rest: Rest? = none) -> Wall {
+  Wall { list: Frozen.of(list), rest }
+}
 
 // Goes on from the parts of a wall that was saved. The news begins afresh.
 pub fn resume(
@@ -97,11 +101,13 @@ pub fn resume(
   take gathered: Poem,
   take carved: Archive,
   take known: Writers,
+  rest: Rest? = none,
 ) -> Wall {
   require (known.dropped_at else 0) <= disk.steps
 
   Wall {
     list: Frozen.of(list),
+    rest,
     resumed_at: proof_only(disk.steps),
     resumed_words: proof_only(gathered.word_count),
     resumed_writers: proof_only(known),
@@ -139,9 +145,17 @@ fn gather(edit gathered: Poem, edit told: News, words: [Word]) {
   }
 }
 
-pub fn Wall.tick(edit self, edit tx: Tx) {
-  claim @stone.tape == old @stone.tape + [none]
+pub fn Wall.is_resting(self) -> Bool { @stone.is_resting(@rest) }
 
+pub fn Wall.tick(edit self, edit tx: Tx) {
+  // **No tick moves a resting stone,** or changes anything else. So it's still resting at the next.
+  claim if (old self).is_resting() {
+    identical(self, old self)
+  } else {
+    @stone.tape == old @stone.tape + [none]
+  }
+
+  if @is_resting() { return }
   words = motion.creep(edit @stone, @list.value, @stone.steps + 1)
   proof harvests_join(
     (old self).new_words(),
@@ -167,7 +181,7 @@ pub fn Wall.preview(edit self, verse: Verse, is_warning: Bool = false) -> Previe
   claim identical(self, Wall { ..old self, writers: @writers, shown: @shown })
   claim @writers.spares_others(old @writers, verse.author)
 
-  booking = preview.book(@stone, is_warning)
+  booking = preview.book(@stone, @rest, is_warning)
   seen = Preview { booking, words: preview.forecast(@stone, @list.value, verse, booking.start()) }
   @writers.book(verse, booking)
   @shown = proof_only(@shown.with_entry(verse, seen))
@@ -253,7 +267,8 @@ pub fn Wall.write(edit self, edit tx: Tx, verse: Verse) -> Outcome {
   }
 
   claim if (kept is none or lost_its_place) and result is :carved(_) {
-    motion.is_carved(@stone.tape, old @stone.tape, verse, old @stone.steps + 2)
+    spec blanks = if (old self).is_resting() { 0 } else { 2 }
+    motion.is_carved(@stone.tape, old @stone.tape, verse, old @stone.steps + blanks)
   }
 
   // Any other previewed line goes in just as its preview supposed, after the tape as it was then.
@@ -262,7 +277,7 @@ pub fn Wall.write(edit self, edit tx: Tx, verse: Verse) -> Outcome {
   }
 
   was_overtaken = @writers.is_overtaken(verse, @stone)
-  var start: Size = @stone.steps + stone.line_gap
+  var start: Size = if @is_resting() { @stone.steps } else { @stone.steps + stone.line_gap }
   if @writers.booking(verse) is some(booked) {
     if booked.holds(@stone) {
       start = booked.start()

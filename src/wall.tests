@@ -13,7 +13,7 @@ data Mark { glyph: u8, author: Text, line_number: Int }
 data Sighting { step: Int, spoke: Int, text: Text, authors: List<Text>, line_number: Int }
 
 // `tape` is all that was ever fed in, oldest first.
-type Model { tape: List<Mark?> = [], sightings: List<Sighting> = [] }
+type Model { tape: List<Mark?> = [], sightings: List<Sighting> = [], rest: Rest? = none }
 
 // Walks out from the hub, past turns of 12, 24 and so on, and reads a twelfth of the way round
 // each.
@@ -46,6 +46,25 @@ fn Model.feed(edit self, take mark: Mark?) {
   }
 }
 
+fn Model.is_resting(self) -> Bool {
+  @rest is some(count) and @tape.last_items(count).all(mark => mark is none)
+}
+
+fn Model.tick(edit self) {
+  if not @is_resting() { @feed(none) }
+}
+
+// Where a line goes if no place is kept for it.
+fn Model.next_start(self) -> Int {
+  @tape.size + if @is_resting() { 0 } else { 2 }
+}
+
+fn Model.step_after(self, ticks: Int) -> Int {
+  var later = Model { tape: @tape, rest: @rest }
+  for _ in 0..ticks { later.tick() }
+  later.tape.size
+}
+
 fn Model.write(edit self, verse: Verse, start: Int, line_number: Int) {
   while @tape.size < start { @feed(none) }
   for glyph in verse.line.bytes {
@@ -53,10 +72,17 @@ fn Model.write(edit self, verse: Verse, start: Int, line_number: Int) {
   }
 }
 
-// Where a line that was previewed at step `made_at` goes, or none if that's no longer possible.
-fn Model.booked_start(self, made_at: Int) -> Int? {
-  since = @tape[made_at..]
-  if since.size <= 12 and since.all(mark => mark is none) { made_at + 12 } else { none }
+// `start` is where 12 ticks would have brought the stone.
+data Seen { made_at: Int, start: Int, words: List<Word>, was_held_back: Bool }
+
+fn Model.see(self, take words: List<Word>, was_held_back: Bool = false) -> Seen {
+  Seen { made_at: @tape.size, start: @step_after(12), words, was_held_back }
+}
+
+// Where a line that was previewed goes, or none if that's no longer possible.
+fn Model.booked_start(self, seen: Seen) -> Int? {
+  is_clear = @tape[seen.made_at..].all(mark => mark is none)
+  if is_clear and @tape.size <= seen.start { seen.start } else { none }
 }
 
 fn Model.has_text_by_others(self, author: Str, since: Int) -> Bool {
@@ -96,6 +122,7 @@ fn Model.poem(self) -> List<Text> {
 type Player = ann | bo | cy
 type Piece = a | b | ab | ba | spaced
 type Ticks = Int where 0 <= it <= 14
+type ShortRest = Int where 2 <= it <= 20  // on either side of the 12 ticks of a preview
 type Repeats = Int where 1 <= it <= 20
 
 // A few pieces that repeat make lines that are long, and often cross in words.
@@ -113,6 +140,7 @@ type Move =
   | insist(Draft, delays: [Delay; 3])  // preview it, and try after each delay
   | leave(Player)
   | restart(from_whole: Bool)  // from the rows of each change so far, or of the whole wall
+  | restart_with(rest: ShortRest?)
 
 fn Draft.verse(self) -> Verse {
   phrase = @pieces.map(piece => if piece is :spaced { "a b" } else { piece.name }).join("")
@@ -124,11 +152,9 @@ fn matches(words: [Word], sightings: [Sighting]) -> Bool {
     == sightings.map(it => "{it.step} {it.spoke} {it.text} {it.authors}")
 }
 
-data Seen { made_at: Int, words: List<Word>, was_held_back: Bool = false }
-
 type Game {
-  wall: Wall = Wall { list: Frozen.of(dictionary.parse(listed.join("\n"))) },
-  model: Model = Model {},
+  wall: Wall,
+  model: Model,
   line_count: Int = 0,
   carved: List<Verse> = [],
   here: Set<Author> = Set(),
@@ -160,8 +186,13 @@ fn Game.restart(edit self, from_whole: Bool) {
     loader.add(bytes.try_decode<Row>(row) else panic("a row can't be read"))
   }
 
-  @wall = loader.finish(dictionary.parse(listed.join("\n")))
+  @wall = loader.finish(dictionary.parse(listed.join("\n")), @model.rest)
   @here = Set()
+}
+
+fn Game.restart_with(edit self, rest: Rest?) {
+  @model.rest = rest
+  @restart(from_whole: false)
 }
 
 // Runs one action, and expects the stone and the newly found words to be the model's.
@@ -186,7 +217,7 @@ fn Game.wait(edit self, ticks: Int) {
   for _ in 0..ticks {
     @compare_after([], (wall, model) => {
       wall.tick(edit tx)
-      model.feed(none)
+      model.tick()
     })
   }
 }
@@ -206,17 +237,17 @@ fn Game.ponder(edit self, verse: Verse) {
   @join(verse.author)
   var words = List<Word>()
   @compare_after([verse.author], (wall, _) => { words = wall.preview(verse).words })
-  @pondered[verse] = Seen { made_at: @model.tape.size, words }
+  @pondered[verse] = @model.see(words)
 }
 
 fn Game.write(edit self, verse: Verse) {
   @join(verse.author)
-  seen = @pondered.get(verse) else return @expect_carved(verse, @model.tape.size + 2)
+  seen = @pondered.get(verse) else return @expect_carved(verse, @model.next_start())
   if seen.was_held_back and @model.has_text_by_others(verse.author, since: seen.made_at) {
-    return @expect_carved(verse, @model.tape.size + 2, was_overtaken: true)
+    return @expect_carved(verse, @model.next_start(), was_overtaken: true)
   }
 
-  start = @model.booked_start(seen.made_at) else return @expect_fresh_preview(verse)
+  start = @model.booked_start(seen) else return @expect_fresh_preview(verse)
   @expect_carved(verse, start)
   @promises[@line_count] = seen.words
 }
@@ -247,7 +278,7 @@ fn Game.expect_fresh_preview(edit self, verse: Verse) {
     words = fresh.words
   })
 
-  @pondered[verse] = Seen { made_at: @model.tape.size, words, was_held_back: true }
+  @pondered[verse] = @model.see(words, was_held_back: true)
 }
 
 fn Game.preview_and_write(edit self, verse: Verse, ticks: Int, rival: Draft?) {
@@ -294,8 +325,8 @@ fn Game.compare_lines(self) {
 }
 
 // Plays until the stone is empty again, and then holds the poem and each preview to what happened.
-fn play(moves: [Move]) -> Game {
-  var game = Game {}
+fn play(moves: [Move], rest: Rest? = none) -> Game {
+  var game = Game { wall: new(dictionary.parse(listed.join("\n")), rest), model: Model { rest } }
   for move in moves {
     match move {
       :wait(ticks) => game.wait(ticks)
@@ -306,12 +337,14 @@ fn play(moves: [Move]) -> Game {
       :insist(draft, delays) => game.insist(draft.verse(), delays)
       :leave(player) => game.leave(player.name)
       :restart(from_whole) => game.restart(from_whole)
+      :restart_with(other) => game.restart_with(other)
     }
 
     expect view.verses(game.wall.stone) == game.model.verses()
   }
 
   game.compare_lines()
+  if game.model.rest is not none { game.restart_with(rest: none) }
   game.wait(336)
   game.compare_lines()
   expect game.wall.stone.slots.all(slot => slot is none)
@@ -326,6 +359,22 @@ fn play(moves: [Move]) -> Game {
 test "the wall agrees with the model, and previews come true" (moves: [Move; 12]) {
   set_time_limit(120s)
   _ = play(moves)
+}
+
+test "they agree on a stone that rests" (rest: ShortRest, moves: [Move; 8]) {
+  set_time_limit(120s)
+  _ = play(moves, rest)
+}
+
+test "they agree on a preview, however the rest changes before its line is written" {
+  set_time_limit(120s)
+  mine = Draft { player: :bo, pieces: [:a, :b, :ab], repeats: 4 }
+  other = Draft { player: :ann, pieces: [:ba, :a, :b], repeats: 3 }
+  rests: List<ShortRest?> = [none, 2, 12, 13]
+  retry: Move = :write_pondered(0, false)
+  before: List<Move> = [:write(other), :wait(each(0, 2)), :ponder(mine)]
+  after: List<Move> = [:restart_with(rests[each(0..4)]), :wait(each(0, 3, 13)), retry, retry]
+  _ = play(before + after, rests[each(0..4)])
 }
 
 test "they agree on a full stone, with words that reach from the hub to the rim" {
