@@ -7,6 +7,7 @@ import io
 import server/wal
 import ./dictionary { Dictionary, Fingerprint }
 import ./rows { Heading, Loader, Mark, Row, Unusable }
+import ./stone { Rest }
 import ./verse { Author }
 import ./wall { Wall }
 
@@ -66,7 +67,7 @@ fn load(folder: Path, edit loader: Loader) -> wal.BlockingLog {
 }
 
 // Returns the wall as it was last saved, or a new one, with nobody there.
-pub fn open(folder: Path, take words: Dictionary) -> (Journal, Wall) {
+pub fn open(folder: Path, take words: Dictionary, rest: Rest?) -> (Journal, Wall) {
   list = words.fingerprint()
   var loader = Loader.new(list)
   var log = load(folder, edit loader)
@@ -78,7 +79,7 @@ pub fn open(folder: Path, take words: Dictionary) -> (Journal, Wall) {
   log.append(bytes.encode(first)) catch e { fail Unavailable.disk(e) }
   loader.add(first) catch _ { panic("a wall can begin, and then restart") }
 
-  state = loader.finish(words)
+  state = loader.finish(words, rest)
   var journal = Journal { log, list, saved: rows.mark(state) }
   journal.shorten_if_due(state)
   (journal, state)

@@ -1,4 +1,4 @@
-// spiral --listen HOST:PORT --words FILE [--tick 5s] [--data FOLDER]
+// spiral --listen HOST:PORT --words FILE [--tick 5s] [--rest N] [--data FOLDER]
 //
 // A poetry wall on a turning disk. README.md describes the game and its commands.
 
@@ -11,6 +11,7 @@ import server/listener
 import ./dictionary { Dictionary }
 import ./journal
 import ./keeper { Keeper, Shared }
+import ./stone { Rest }
 import ./talk
 import ./wall
 
@@ -27,6 +28,7 @@ data Options {
   listen: net.Address,  // where players connect
   words: cli.File,      // the words to look for, one on each line
   tick: Duration = 5s,  // how often the text creeps outward
+  rest: Rest?,          // how many blanks at the hub make the stone rest
   folder: cli.File?,    // where the wall is saved
 }
 
@@ -37,17 +39,19 @@ fn keep_ticking(interval: Duration) {
   claim before keeper.change(_, is_shown) { is_shown }
 
   while tasks.sleep(interval) is :woke {
-    tasks.isolated(
-      () => keeper.change(none, (wall, tx) => wall.tick(edit tx))
-    ) catch tasks.StopReport(why) {
+    tasks.isolated(() => {
+      // Even a change that does nothing would be saved, and a wall may rest for months.
+      if keeper.read(wall => wall.is_resting()) { return }
+      keeper.change(none, (wall, tx) => wall.tick(edit tx))
+    }) catch tasks.StopReport(why) {
       Log.line("a tick was skipped: {why}")
     }
   }
 }
 
-fn open_wall(take list: Dictionary, folder: cli.File?) -> Keeper {
-  given = folder else return keeper.new(wall.new(list), none)
-  (log, state) = journal.open(given.path(), list) catch why {
+fn open_wall(take list: Dictionary, rest: Rest?, folder: cli.File?) -> Keeper {
+  given = folder else return keeper.new(wall.new(list, rest), none)
+  (log, state) = journal.open(given.path(), list, rest) catch why {
     Log.line("--data {given}: {why}")
     tasks.quit(1)
   }
@@ -57,7 +61,7 @@ fn open_wall(take list: Dictionary, folder: cli.File?) -> Keeper {
 
 // The exit code is 2 for a bad option, and 1 for any other failure.
 fn main() {
-  Options { listen: address, words, tick, folder } = cli.read<Options>("spiral")
+  Options { listen: address, words, tick, rest, folder } = cli.read<Options>("spiral")
   if tick <= 0s { fail cli.invalid("spiral", "--tick has to be more than 0s") }
 
   list = dictionary.parse(io.read(words.path()))
@@ -67,7 +71,7 @@ fn main() {
 
   Log.line("looking for {list.words.size} words")
 
-  with Shared = open_wall(list, folder) {
+  with Shared = open_wall(list, rest, folder) {
     has_listened = listener.serve(
       address.host,
       address.port,

@@ -973,6 +973,137 @@ test "a crash while the whole wall takes the place of its records loses nothing"
   })
 }
 
+// ## Resting
+
+const resting = ", and the stone is resting"
+
+fn resting_options(rest: Int = 6, tick: Str = "10ms", is_saved: Bool = false) -> List<Text> {
+  var options: List<Text> = ["--listen", "127.0.0.1:8090", "--words", "words.txt", "--tick", tick]
+  if is_saved { options += ["--data", "wall"] }
+  options + ["--rest", "{rest}"]
+}
+
+fn with_ann_and_bo(options: [Text], scenario: fn()) {
+  scenarios.run(main, autostart: false, files: [("words.txt", sample_words)], () => {
+    start(options)
+    join("ann")
+    join("bo")
+    scenario()
+  })
+}
+
+fn kill_and_start(options: [Text]) {
+  kill()
+  start(options)
+  rejoin()
+}
+
+// Lets 400 ticks of 10ms go by first.
+fn expect_rest_at(step: Int) {
+  wait(4s)
+  expect ask("ann", "verses")
+    .ends_with("ok: step {step}, the lines on the stone, oldest first{resting}\n")
+}
+
+test "the stone rests when it's new and after a line, and its views say so" with scenarios {
+  with_ann_and_bo(resting_options(), () => {
+    wait(4s)
+    expect ask("ann", "verses")
+      == "ok: step 0, the lines on the stone, oldest first, and the stone is resting\n"
+    expect ask("ann", "write {moon}") == "ok: step 39, carved \"{moon}\"\n"
+    expect_rest_at(45)
+    expect ask("ann", "verses").starts_with("  ann: {moon}\nok: ")
+    for verb in ["look", "spin", "spokes"] { expect ask("ann", verb).ends_with("{resting}\n") }
+    for verb in ["poem", "lines", "mine"] { expect not ask("ann", verb).contains(resting) }
+  })
+}
+
+test "writers who come apart make words together" with scenarios {
+  with_ann_and_bo(resting_options(), () => {
+    _ = ask("ann", "write {moon}")
+    expect_rest_at(45)
+    expect ask("bo", "write {rain}")
+      == "  awe      step 63, spoke 9, by bo, ann\nok: step 85, carved \"{rain}\"\n"
+    expect_rest_at(91)
+    expect_carved_at(121, heron, ask("ann", "write {heron}"))
+    expect_rest_at(127)
+    expect ask("ann", "lines")
+      == "  (1) ann: {moon}\n  (2) bo: {rain}\n"
+        + "    awe      step 63, spoke 9, by bo, ann\n"
+        + "  (3) ann: {heron}\n"
+        + "    reel     step 96, spoke 1, by ann, bo\n"
+        + "    red      step 102, spoke 7, by ann, bo\n"
+        + "    nail     step 112, spoke 5, by ann, bo\n"
+        + "    oath     step 124, spoke 6, by ann, bo\n"
+        + "ok: 3 of 3 shown\n"
+  })
+}
+
+test "until the stone rests, a line gets its two blanks" with scenarios {
+  with_ann_and_bo(resting_options(tick: "1m"), () => {
+    expect_carved_at(39, moon, ask("ann", "write {moon}"))
+    ticks = each(0, 5)
+    wait(1m * ticks)
+    expect not ask("ann", "verses").contains(resting)
+    expect_carved_at(81 + ticks, rain, ask("bo", "write {rain}"))
+  })
+}
+
+test "the rest may be kept, changed or left out at a restart" with scenarios {
+  with_ann_and_bo(resting_options(is_saved: true), () => {
+    _ = ask("ann", "write {moon}")
+    expect_rest_at(45)
+    for (rest, step) in [(6, 45), (10, 49), (2, 49)] {
+      kill_and_start(resting_options(rest, is_saved: true))
+      expect_rest_at(step)
+    }
+
+    expect_carved_at(89, rain, ask("bo", "write {rain}"))
+    expect_rest_at(91)
+    kill_and_start(saving_options())
+    wait(3m)
+    expect ask("ann", "verses").ends_with("ok: step 94, the lines on the stone, oldest first\n")
+  })
+}
+
+test "the longest rest lets a line leave the rim, and the shortest doesn't" with scenarios {
+  (rest, step, lines) = each((336, 375, ""), (2, 41, "  ann: {moon}\n"))
+  with_ann_and_bo(resting_options(rest), () => {
+    _ = ask("ann", "write {moon}")
+    expect_rest_at(step)
+    expect ask("ann", "verses").starts_with("{lines}ok: ")
+  })
+}
+
+test "a bad rest is refused before any folder is made" with scenarios {
+  scenarios.run(main, autostart: false, files: [("words.txt", sample_words)], () => {
+    rest = each("1", "337", "x", "0", "-6", "6.5", "18446744073709551622", "")
+    outcome = scenarios.run_command("{saving_options().join(" ")} --rest {rest}")
+    expect outcome.exit_code == 2 and outcome.stderr.contains("--rest")
+    expect files_on_disk().keys() == ["words.txt"]
+  })
+}
+
+test "a rest may be added to a wall that had none" with scenarios {
+  with_ann_and_bo(saving_options(), () => {
+    expect ask("ann", "verses") == "ok: step 0, the lines on the stone, oldest first\n"
+    expect_carved_at(41, moon, ask("ann", "write {moon}"))
+    kill_and_start(resting_options(is_saved: true))
+    expect_rest_at(47)
+  })
+}
+
+test "a resting stone writes nothing to disk" with scenarios {
+  with_ann_and_bo(resting_options(is_saved: true), () => {
+    _ = ask("ann", "write {moon}")
+    expect_rest_at(45)
+    before = files_on_disk()
+    wait(24h * 90)
+    expect_rest_at(45)
+    expect files_on_disk() == before
+  })
+}
+
 // ## Watching
 
 // What arrives within a second, without being asked for.

@@ -242,7 +242,10 @@ fn Session.look(self) -> Text {
 }
 
 fn show(title: Str, draw: pure fn(Wall) -> List<Text>) -> Text {
-  keeper.read(wall => ok("step {wall.stone.steps}, {title}", draw(wall)))
+  keeper.read(wall => {
+    resting = if wall.is_resting() { ", and the stone is resting" } else { "" }
+    ok("step {wall.stone.steps}, {title}{resting}", draw(wall))
+  })
 }
 
 fn read_poem(from: Int?) -> Text {
