@@ -1104,6 +1104,87 @@ test "a resting stone writes nothing to disk" with scenarios {
   })
 }
 
+// Pushes the name's only line off the rim, and expects it to have made just the words shown.
+fn expect_words_made(name: Str, shown: Str) {
+  _ = flood("ann", "write {"-".repeat(60)}", 6)
+  expect word_rows(ask(name, "mine")) == word_rows(shown)
+}
+
+test "a preview comes true before or during a rest, and lasts as long as the rest" with scenarios {
+  with_ann_and_bo(resting_options(tick: "1m", is_saved: true), () => {
+    _ = ask("ann", "write {moon}")
+    wait(1m * each(0, 5, 6))
+    shown = ask("bo", "preview {rain}")
+    expect shown.starts_with("  awe      step 63, ") and shown.ends_with("within 12 ticks\n")
+
+    if each(false, true) { kill_and_start([]) }
+    wait(1m * each(0, 1, 40))
+    expect_carved_at(85, rain, ask("bo", "write {rain}"))
+    expect_words_made("bo", shown)
+  })
+}
+
+test "a preview still runs out if the rest is more than 12 ticks away" with scenarios {
+  with_ann_and_bo(resting_options(13, tick: "1m"), () => {
+    _ = ask("ann", "write {moon}")
+    _ = ask("bo", "preview {rain}")
+    wait(13m)
+    expect is_held_back(ask("bo", "write"))
+    expect_carved_at(92, rain, ask("bo", "write"))
+  })
+}
+
+test "a warned line goes straight in on a resting stone if someone wrote first" with scenarios {
+  with_ann_and_bo(resting_options(), () => {
+    _ = ask("bo", "preview {rain}")
+    _ = ask("ann", "write {moon}")
+    expect_rest_at(45)
+    expect is_held_back(ask("bo", "write"))
+    _ = ask("ann", "write {heron}")
+    expect_rest_at(81)
+
+    reply = ask("bo", "write")
+    expect stone_step(reply) == 121 and reply.ends_with("{overtaken}\n")
+  })
+}
+
+test "a preview from before the rest was added keeps its place and its words" with scenarios {
+  with_older_folder(resting_options(is_saved: true), () => {
+    join("ann")
+    join("bo")
+    expect_rest_at(47)
+    expect_carved_at(93, rain, ask("bo", "write {rain}"))
+    expect_words_made("bo", rain_with_words)
+  })
+}
+
+test "if the rest is left out, a line is held back once a tick passes its place" with scenarios {
+  with_ann_and_bo(resting_options(is_saved: true), () => {
+    _ = ask("ann", "write {moon}")
+    expect_rest_at(45)
+    var shown = ask("bo", "preview {rain}")
+    kill_and_start(saving_options())
+
+    is_late = each(false, true)
+    if is_late {
+      wait(1m)
+      shown = ask("bo", "write {rain}")
+      expect is_held_back(shown)
+    }
+
+    expect_carved_at(if is_late { 98 } else { 85 }, rain, ask("bo", "write {rain}"))
+    expect_words_made("bo", shown)
+  })
+}
+
+test "of those who write at once on a resting stone, just one goes straight in" with scenarios {
+  with_ann_and_bo(resting_options(tick: "1h"), () => {
+    join("cy")
+    replies = simulate(only: [], () => tasks.map(["ann", "bo", "cy"], it => ask(it, "write moth")))
+    expect replies.map(stone_step).sorted() == [4, 10, 16]
+  })
+}
+
 // ## Watching
 
 // What arrives within a second, without being asked for.
