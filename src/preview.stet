@@ -27,6 +27,13 @@ pub type Booking {
 pub Booking is Bytes
 
 pub fn book(disk: Stone, rest: Rest? = none, is_warning: Bool = false) -> Booking {
+  // The place is where 12 ticks would bring the stone.
+  claim result.start() == disk.steps + 12 or stone.rests_at(disk.tape, result.start(), rest)
+  claim result.is_in_reach(disk.tape, rest)
+
+  // However short the rest, a line there can't run into the one before it.
+  claim stone.ends_in_gap(disk.tape, result.start())
+
   blanks = min(disk.ticks_until_rest(rest) else ticks_to_decide, ticks_to_decide)
   Booking { made_at: disk.steps, is_warning, blanks: u8(blanks) }
 }
@@ -46,6 +53,22 @@ pub fn Booking.holds(self, disk: Stone) -> Bool {
 
   steps_since = disk.steps - @made_at
   0 <= steps_since <= @blanks and disk.slots[..steps_since].all(slot => slot is none)
+}
+
+// Ticks would bring the stone from `before` all the way to this place, without resting.
+pub spec fn Booking.is_in_reach(self, before: [Letter?], rest: Rest?) -> Bool {
+  every step in @made_at..@start() { not stone.rests_at(before, step, rest) }
+}
+
+pub proof fn rests_at_its_place(booking: Booking, disk: Stone, rest: Rest?) {
+  require booking.holds(disk)
+  claim if booking.is_in_reach(disk.tape[..booking.made_at], rest) and disk.is_resting(rest) {
+    booking.start() == disk.steps
+  }
+
+  if disk.is_resting(rest) {
+    prove stone.rests_at(disk.tape[..booking.made_at], disk.steps, rest)
+  }
 }
 
 // A word belongs to the line that gave it its first letter. That's its newest, so text that comes

@@ -108,8 +108,18 @@ pub spec fn rests_at(tape: [Letter?], step: Int, rest: Rest?) -> Bool {
   rest is some(count) and every slot in 0..count { in_slot(tape, step, slot) is none }
 }
 
+pub spec fn ends_in_gap(tape: [Letter?], step: Int) -> Bool {
+  in_slot(tape, step, 0) is none and in_slot(tape, step, 1) is none
+}
+
 // How many more ticks would move the stone, or none if they all would.
 pub fn Stone.ticks_until_rest(self, rest: Rest?) -> Size? {
+  claim (result is none) == (rest is none)
+  claim if result is some(ticks) {
+    rests_at(@tape, @steps + ticks, rest)
+      and every step in @steps..@steps + ticks { not rests_at(@tape, step, rest) }
+  }
+
   blanks = try rest
   newest_slot = @slots[..blanks].find_where(slot => slot is not none) else return 0
   blanks - newest_slot
@@ -117,6 +127,9 @@ pub fn Stone.ticks_until_rest(self, rest: Rest?) -> Size? {
 
 pub fn Stone.is_resting(self, rest: Rest?) -> Bool {
   claim result == rests_at(@tape, @steps, rest)
+
+  // A line that goes straight in can't run into the one before it.
+  claim if result { ends_in_gap(@tape, @steps) }
 
   @ticks_until_rest(rest) == 0
 }

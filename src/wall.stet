@@ -57,6 +57,13 @@ pub type Wall {
     }
   }
 
+  // The stone never rests short of a place that was booked in this run.
+  claim every verse: Verse {
+    if @shown.get(verse) is some(seen) {
+      seen.booking.is_in_reach(@stone.tape[..seen.booking.made_at], @rest)
+    }
+  }
+
   claim (@writers.dropped_at else 0) <= @stone.steps
   claim every method except [preview, write] { identical(@shown, old @shown) }
 
@@ -145,7 +152,11 @@ fn gather(edit gathered: Poem, edit told: News, words: [Word]) {
   }
 }
 
-pub fn Wall.is_resting(self) -> Bool { @stone.is_resting(@rest) }
+pub fn Wall.is_resting(self) -> Bool {
+  claim result == stone.rests_at(@stone.tape, @stone.steps, @rest)
+
+  @stone.is_resting(@rest)
+}
 
 pub fn Wall.tick(edit self, edit tx: Tx) {
   // **No tick moves a resting stone,** or changes anything else. So it's still resting at the next.
@@ -174,6 +185,7 @@ pub data Preview { booking: Booking, words: List<Word> }
 pub fn Wall.preview(edit self, verse: Verse, is_warning: Bool = false) -> Preview {
   claim result.booking.made_at == @stone.steps and @writers.booking(verse) == result.booking
   claim result.booking.is_warning == is_warning
+  claim result.booking == preview.book(@stone, @rest, is_warning)
   claim preview.foretells(result.words, @stone.tape, @list.value, verse, result.booking.start())
   claim identical(@shown, (old @shown).with_entry(verse, result))
 
@@ -276,10 +288,18 @@ pub fn Wall.write(edit self, edit tx: Tx, verse: Verse) -> Outcome {
     preview.goes_in_next(@stone.tape, (old @stone.tape)[..booked.made_at], verse, booked.start())
   }
 
+  // **A line goes straight in on a resting stone,** unless an earlier run booked its place.
+  claim if result is :carved(_)
+      and (old self).is_resting()
+      and (kept is none or lost_its_place or (old @shown).get(verse) is not none) {
+    @stone.steps == old @stone.steps + verse.line.size
+  }
+
   was_overtaken = @writers.is_overtaken(verse, @stone)
   var start: Size = if @is_resting() { @stone.steps } else { @stone.steps + stone.line_gap }
   if @writers.booking(verse) is some(booked) {
     if booked.holds(@stone) {
+      proof preview.rests_at_its_place(booked, @stone, @rest)
       start = booked.start()
     } else if not was_overtaken {
       return :out_of_date(@preview(verse, is_warning: true))
