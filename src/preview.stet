@@ -65,10 +65,6 @@ pub proof fn rests_at_its_place(booking: Booking, disk: Stone, rest: Rest?) {
   claim if booking.is_in_reach(disk.tape[..booking.made_at], rest) and disk.is_resting(rest) {
     booking.start() == disk.steps
   }
-
-  if disk.is_resting(rest) {
-    prove stone.rests_at(disk.tape[..booking.made_at], disk.steps, rest)
-  }
 }
 
 // A word belongs to the line that gave it its first letter. That's its newest, so text that comes

@@ -144,9 +144,7 @@ fn gather(edit gathered: Poem, edit told: News, words: [Word]) {
   claim gathered.added == old gathered.added + words
   claim news.words_in(told.added) == news.words_in(old told.added) + words
 
-  for done, word in words {
-    invariant news.words_in(told.added) == news.words_in(old told.added) + words[..done]
-
+  for word in words {
     gathered.add(word)
     told.add(:found(word))
   }
