@@ -9,11 +9,12 @@ import unix
 fn server_port() -> net.Port { settings.port("PORT") else panic("PORT isn't set") }
 
 // Starts the server on the list in words.txt, and waits until it's listening.
-pub fn start(tick: Literal, memory: Setting, folder: Str? = none) -> exec.Child {
+pub fn start(tick: Literal, memory: Setting, folder: Str? = none, rest: Int? = none) -> exec.Child {
   program = Env.get("PROGRAM") else panic("PROGRAM isn't set")
   var options: List<Text> = ["--listen", "127.0.0.1:{server_port()}", "--words", "words.txt"]
   options += ["--tick", tick]
   if folder is some(name) { options += ["--data", name] }
+  if rest is some(count) { options += ["--rest", "{count}"] }
   command = exec.any_program(program, options)
   limit = exec.EnvVar { name: "STET_MEMORY", value: memory }
   :started(server) = exec.start(command, exec.Start {

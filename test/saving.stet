@@ -117,8 +117,37 @@ fn restart_full_poem() {
   harness.stop(restarted)
 }
 
+// The full wall is given the longest rest, so every letter has to leave the rim first.
+fn rest_full_wall() {
+  server = harness.start(tick: "1ms", memory: "256M", folder: "full", rest: 336)
+  writer = harness.join("ann")
+  ending = ", and the stone is resting\n"
+  began = Clock.monotonic()
+  while not ask(writer, "verses").ends_with(ending) {
+    if Clock.monotonic() - began > 1m { panic("the stone didn't come to rest") }
+    _ = tasks.sleep(10ms)
+  }
+
+  step = 100 * 62 + 336
+  _ = ask(writer, "preview {"a".repeat(60)}")
+  _ = tasks.sleep(100ms)
+  for verb in ["look", "spin", "verses", "spokes"] {
+    reply = ask(writer, verb)
+    if number_after("ok: step ", reply) != step or not reply.ends_with(ending) {
+      panic("the stone isn't resting at step {step}: {reply}")
+    }
+  }
+
+  if number_after("ok: step ", ask(writer, "write")) != step + 60 {
+    panic("the line didn't go straight in")
+  }
+
+  harness.stop(server)
+}
+
 fn main() {
   io.save("words.txt", List.filled_by(7, i => "a".repeat(i + 1)).join("\n"))
   for after in [5ms, 37ms, 120ms, 260ms, 400ms] { kill_during_play(after) }
   restart_full_poem()
+  rest_full_wall()
 }
