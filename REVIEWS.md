@@ -57,3 +57,52 @@ README.md or NOTES.md allows each of these. I saw them all on the built server.
   while in use, reached through a link, or shared by two servers.
 - Odd values for each option, the largest numbers, lines at and past their limits, control bytes, a line
   that looks like a reply, a command cut off by a disconnect, and 500 quick reconnections.
+
+## 2027-01-06, a second review, at 3c02ee0
+The code is as it was for the review above, so its bug is still open. I looked where that review didn't.
+
+### Small bug: near the limit on names, a clean stop loses a preview that a kill keeps
+**Input.** Start with the sample list, `--data` and `--rest 6`. Each name connects from a loopback address
+of its own.
+
+1. ann writes `the moon is a slow wheel over the water`, and quits.
+2. n0 to n9899 each join, send `preview x`, and quit. Kill the server, and start it again.
+3. bo joins, previews `and the rain read it aloud to the stones`, and stays.
+4. r0 to r199 then join and stay, with no previews.
+5. Stop the server with SIGTERM or SIGINT, as for a backup, and start it again.
+6. bo joins and writes his line in full. Then a newcomer, cy, writes `a heron stands in the shallows`.
+
+**Right answer.** The lines are carved at steps 85 and 117, as they are if step 5 uses SIGKILL. NOTES.md says
+that at a restart, those without previews leave first. That leaves 9,901 names, so none has to be dropped,
+and rule 8 says that no restart takes back a preview.
+
+**What it did.** Both lines were held back with `no: a preview of that line may have been forgotten, …`, in
+six tries of six. If the 200 join before bo, his preview is kept. No line is lost or carved in the wrong
+place, and it takes over 10,000 names, so few walls will meet it.
+
+### For the owner to decide
+- **Should a name be anyone's once its writer has left?** bo wrote a line and quit. A stranger at another
+  address joined as bo and wrote `not by bo`. bo couldn't join until the stranger left, and his `mine` then
+  listed both lines as his. README.md says that there are no passwords, and an earlier ticket settled that
+  an author is a name, but that was before lines were kept for months.
+
+### Tried, with nothing wrong
+All of these had 256M, unless they say otherwise.
+
+- **Age.** In one run of 225,000 lines and 6.4 million words, memory stayed at about 40 MB, the folder was
+  never seen above 27 MB, and the pages that I compared read the same after a restart. Memory didn't grow
+  over 1.5 million ticks. The count of lines was right through 150 short runs, ended by each of the three
+  signals in turn.
+- **Watchers.** 500 heard the same news from eight racing writers, with the poem's words in order, and then
+  the goodbye. One who stopped reading was told of missed news. Others had half a command typed, sent an
+  overlong line, or closed their sending side.
+- **Readers who never read.** 1,900 flooded `look`, and 600 asked for very large pages of `lines` on a full
+  poem. Others could still write, and every name was free afterward. So were the names with previews that
+  quit while memory was full, at 32M.
+- **A full poem and hoarded previews together,** at 64M, with names coming and going through six restarts.
+- **Saves that really fail,** under seven limits on file size. Each time the server exited with code 1, and
+  the wall then opened with as many lines as had been confirmed.
+- **Word lists** of up to two million words, through two links, from /dev/stdin, in UTF-16 and with only CRs.
+  The last two are refused. Nested, empty and odd names for the folder.
+- **The rest.** A full stone at each spin, the edge of the pace, commands piped in at once, and HTTP posts
+  with commands in their body, with paths of up to 1.5 MB. Those commands weren't run.
