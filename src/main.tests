@@ -1185,6 +1185,19 @@ test "of those who write at once on a resting stone, just one goes straight in" 
   })
 }
 
+// ## What a preview promises
+
+test "a preview gives no deadline if its place is where the stone rests" with scenarios {
+  with_ann_and_bo(resting_options(), () => {
+    _ = ask("ann", "write {moon}")
+    expect_rest_at(45)
+    expect ask("bo", "preview {rain}")
+      == "  awe      step 63, spoke 9, by bo, ann\nok: it would make 1 word if you `write` it next\n"
+    expect_rest_at(45)
+    expect_carved_at(85, rain, ask("bo", "write"))
+  })
+}
+
 // ## Watching
 
 // What arrives within a second, without being asked for.
