@@ -1198,6 +1198,32 @@ test "a preview gives no deadline if its place is where the stone rests" with sc
   })
 }
 
+type ShortRest = Int where 2 <= it <= 30  // on either side of the 12 ticks of a preview
+type Ticks = Int where 0 <= it <= 14
+
+// ann writes, some ticks pass, and bo is shown a preview, whether he asked or was held back.
+fn show_preview(after: Str, ticks: Ticks, line: Str, is_held: Bool) -> Text {
+  if is_held { _ = ask("bo", "preview {line}") }
+  _ = ask("ann", "write {after}")
+  wait(10s * ticks)
+  ask("bo", if is_held { "write" } else { "preview {line}" })
+}
+
+test "a preview gives a deadline exactly when its writer can be late" (
+  rest: ShortRest?,
+  ticks: Ticks,
+  is_held: Bool,
+) with scenarios {
+  options = if rest is some(count) { resting_options(count, "10s") } else { saving_options("10s") }
+  with_ann_and_bo(options, () => {
+    shown = show_preview(after: "box", ticks, "oo", is_held)
+    wait(10s * 13)
+    is_late = is_held_back(ask("bo", "write"))
+    expect shown.contains("if you `write` within 12 ticks") == is_late
+    expect shown.contains("if you `write` it next") == not is_late
+  })
+}
+
 // ## Watching
 
 // What arrives within a second, without being asked for.
