@@ -1,9 +1,7 @@
 # Notes
 
 ## Open questions
-- Should a line go straight in on a resting stone if its preview booked a later place? That only happens
-  when a restart adds or lowers `--rest` after the preview. Going straight in would break rule 5, and
-  holding it back rule 8, so it gets the blanks that are left, at most 12, and makes the words shown.
+None.
 
 ## Rules that must always hold
 1. My letters keep their order. None is changed, dropped or mixed with another line's, and they leave
@@ -42,8 +40,8 @@
   line becomes one blank. Two blanks go before a line that wasn't previewed, or none on a resting stone.
 - A preview books the place that 12 ticks would bring the stone to, and the line goes exactly there. If
   the stone will be resting by then, that's where it rests, and the preview lasts as long as the rest does.
-- A preview keeps its place when `--rest` changes. If the stone no longer rests there, ticks can pass that
-  place in fewer than 12, and the writer is then too late.
+- A preview keeps its place when `--rest` changes, even if its line then gets more blanks or less time. What
+  it said of time and of waiting words was for the rest that it was made under.
 - If the writer is too late, or any line went in first, even their own, `write` holds the line back and
   gives a fresh preview.
 - That fresh preview is the line's warning, whatever it was held back for. If someone else has added

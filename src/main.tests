@@ -1115,7 +1115,7 @@ test "a preview comes true before or during a rest, and lasts as long as the res
     _ = ask("ann", "write {moon}")
     wait(1m * each(0, 5, 6))
     shown = ask("bo", "preview {rain}")
-    expect shown.starts_with("  awe      step 63, ") and shown.ends_with("within 12 ticks\n")
+    expect shown.starts_with("  awe      step 63, ") and shown.ends_with("`write` it next\n")
 
     if each(false, true) { kill_and_start([]) }
     wait(1m * each(0, 1, 40))

@@ -177,7 +177,8 @@ fn Session.sign(edit self, line: Line, pace: rate.Rate) -> Verse {
 fn count_words(count: Int) -> Text { count.with_noun("word", "words") }
 
 fn summary(shown: Preview) -> Text {
-  "it would make {count_words(shown.words.size)} if you `write` within {ticks_to_decide} ticks"
+  when = if shown.has_deadline { "within {ticks_to_decide} ticks" } else { "it next" }
+  "it would make {count_words(shown.words.size)} if you `write` {when}"
 }
 
 fn Session.preview(edit self, line: Line) -> Text {

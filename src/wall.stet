@@ -178,7 +178,11 @@ pub fn Wall.tick(edit self, edit tx: Tx) {
   if not words.is_empty() { tx.wake_all(news_added) }
 }
 
-pub data Preview { booking: Booking, words: List<Word> }
+pub data Preview {
+  booking: Booking,
+  words: List<Word>,
+  has_deadline: Bool,  // Ticks can take the stone past its place.
+}
 
 pub fn Wall.preview(edit self, verse: Verse, is_warning: Bool = false) -> Preview {
   claim result.booking.made_at == @stone.steps and @writers.booking(verse) == result.booking
@@ -187,12 +191,17 @@ pub fn Wall.preview(edit self, verse: Verse, is_warning: Bool = false) -> Previe
   claim preview.foretells(result.words, @stone.tape, @list.value, verse, result.booking.start())
   claim identical(@shown, (old @shown).with_entry(verse, result))
 
+  // It has a deadline unless its place is where the stone rests.
+  claim result.has_deadline == not stone.rests_at(@stone.tape, result.booking.start(), @rest)
+
   // **A preview changes nothing for anyone else.**
   claim identical(self, Wall { ..old self, writers: @writers, shown: @shown })
   claim @writers.spares_others(old @writers, verse.author)
 
   booking = preview.book(@stone, @rest, is_warning)
-  seen = Preview { booking, words: preview.forecast(@stone, @list.value, verse, booking.start()) }
+  words = preview.forecast(@stone, @list.value, verse, booking.start())
+  has_deadline = @stone.ticks_until_rest(@rest) != booking.start() - @stone.steps
+  seen = Preview { booking, words, has_deadline }
   @writers.book(verse, booking)
   @shown = proof_only(@shown.with_entry(verse, seen))
   seen
