@@ -1198,6 +1198,79 @@ test "a preview gives no deadline if its place is where the stone rests" with sc
   })
 }
 
+test "a preview says how many of its words must wait for later lines" with scenarios {
+  with_ann_and_bo(resting_options(), () => {
+    _ = ask("ann", "write {moon}")
+    expect_rest_at(45)
+    _ = ask("bo", "write {rain}")
+    expect_rest_at(91)
+    shown = ask("ann", "preview {heron}")
+    expect shown
+      == "  reel     step 96, spoke 1, by ann, bo\n"
+        + "  red      step 102, spoke 7, by ann, bo\n"
+        + "  nail     step 112, spoke 5, by ann, bo\n"
+        + "  oath     step 124, spoke 6, by ann, bo\n"
+        + "  low      step 151, spoke 12, by ann, bo\n"
+        + "  ash      step 152, spoke 1, by ann, bo\n"
+        + "  low      step 178, spoke 9, by ann, bo\n"
+        + "ok: it would make 7 words if you `write` it next, though 3 must wait for later lines\n"
+
+    _ = ask("ann", "write")
+    expect_rest_at(127)
+    expect word_rows(ask("ann", "mine")) == word_rows(shown)[..4]
+  })
+}
+
+fn word_steps(reply: Str) -> List<Int> {
+  listed(reply).filter_map(it => it.cut_last(' ').1?.to_int())
+}
+
+test "a fresh preview counts the words that wait, but not one at the resting step" with scenarios {
+  is_short = each(true, false)
+  with_ann_and_bo(resting_options(if is_short { 6 } else { 12 }, tick: "1h"), () => {
+    _ = ask("ann", "write {moon}")
+    _ = ask("bo", "preview {rain}")
+    expect_carved_at(71, heron, ask("ann", "write {heron}"))
+
+    fresh = ask("bo", "write")
+    opening = "\nno: the stone has moved on since your preview, and now it would make"
+    if is_short {
+      expect word_steps(fresh) == [91, 115, 122, 123]
+      expect fresh.ends_with("{opening} 4 words if you `write` it next\n")
+    } else {
+      expect word_steps(fresh) == [92, 106, 126, 127, 131, 139, 145, 166]
+      expect fresh.ends_with(
+        "{opening} 8 words if you `write` it next, though 3 must wait for later lines\n"
+      )
+    }
+  })
+}
+
+test "a preview's deadline and its waiting words each depend on the rest" with scenarios {
+  (rest, ending) = each(
+    (12, "it next, though 1 must wait for later lines"),
+    (13, "within 12 ticks, though 1 must wait for later lines"),
+    (29, "within 12 ticks, though 1 must wait for later lines"),
+    (30, "within 12 ticks"),
+  )
+
+  with_ann_and_bo(resting_options(rest, tick: "1h"), () => {
+    _ = ask("ann", "write {moon}")
+    shown = ask("bo", "preview {rain}")
+    expect listed(shown) == ["the step 89", "sea step 121"]
+    expect shown.ends_with("\nok: it would make 2 words if you `write` {ending}\n")
+  })
+}
+
+test "without a rest, a preview has a deadline and no word waits" with scenarios {
+  with_ann_and_bo(saving_options(), () => {
+    _ = ask("ann", "write {moon}")
+    shown = ask("bo", "preview {rain}")
+    expect listed(shown) == ["the step 91", "sea step 123"]
+    expect shown.ends_with("\nok: it would make 2 words if you `write` within 12 ticks\n")
+  })
+}
+
 type ShortRest = Int where 2 <= it <= 30  // on either side of the 12 ticks of a preview
 type Ticks = Int where 0 <= it <= 14
 
