@@ -1297,6 +1297,42 @@ test "a preview gives a deadline exactly when its writer can be late" (
   })
 }
 
+type Sample = moon | rain | heron
+
+fn Sample.line(self) -> Str {
+  match self {
+    :moon => moon
+    :rain => rain
+    :heron => heron
+  }
+}
+
+// How many words a reply says must wait.
+fn waiting_count(reply: Str) -> Int {
+  ending = reply.cut_text(", though ").1 else return 0
+  count = ending.strip_suffix(" must wait for later lines\n")?.to_int() else panic("it's misworded")
+  expect count > 0
+  count
+}
+
+test "if only ticks follow a line, it makes just the words that weren't said to wait" (
+  rest: ShortRest,
+  lines: [Sample; 3],
+  ticks: Ticks,
+  is_held: Bool,
+) with scenarios {
+  with_ann_and_bo(resting_options(rest, "10s"), () => {
+    _ = ask("ann", "write {lines[0].line()}")
+    shown = show_preview(after: lines[1].line(), ticks, lines[2].line(), is_held)
+    expect ask("bo", "write").contains("carved")
+    wait(10s * 31)
+    expect ask("bo", "verses").ends_with("{resting}\n")
+
+    promised = word_rows(shown)
+    expect word_rows(ask("bo", "mine")) == promised[..promised.size - waiting_count(shown)]
+  })
+}
+
 // ## Watching
 
 // What arrives within a second, without being asked for.
