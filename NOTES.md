@@ -23,6 +23,8 @@ None.
     line and those words.
 11. No tick moves a resting stone, however long the wall is left.
 12. Without `--rest`, the stone never rests, and every answer is as it was before there was such an option.
+13. If my line is carved where its preview said and ticks alone follow, under the same `--rest`, it makes
+    exactly the listed words that weren't said to wait.
 
 ## Other rules
 - An author is a name. One person who takes two names counts as two authors.

@@ -101,13 +101,32 @@ pub spec fn foretells(
   }
 }
 
-// Every word that the verse would make on its way to the rim. It's played out on a copy of the
-// stone.
-pub fn forecast(disk: Stone, list: Dictionary, verse: Verse, start: Size) -> List<Word> {
-  claim foretells(result, disk.tape, list, verse, start)
+// Only ticks have followed step `end`, and they've brought the stone to rest.
+pub spec fn comes_to_rest(future: [Letter?], end: Size, rest: Rest?) -> Bool {
+  stone.rests_at(future, future.size, rest) and every step in end..future.size {
+    future[step] is none and not stone.rests_at(future, step, rest)
+  }
+}
+
+pub data Forecast {
+  words: List<Word>,    // every word that the verse would make on its way to the rim
+  resting_step: Size?,  // where ticks alone would then leave the stone
+}
+
+// It's played out on a copy of the stone.
+pub fn forecast(disk: Stone, list: Dictionary, rest: Rest?, verse: Verse, start: Size) -> Forecast {
+  claim foretells(result.words, disk.tape, list, verse, start)
+  claim (result.resting_step is none) == (rest is none)
+  claim every future: List<Letter?> {
+    if goes_in_next(future, disk.tape, verse, start)
+        and comes_to_rest(future, start + verse.line.size, rest) {
+      result.resting_step == future.size
+    }
+  }
 
   var trial = copy disk
   var words = motion.carve(edit trial, list, verse, start)
+  resting_step: Size? = trial.ticks_until_rest(rest).map(ticks => trial.steps + ticks)
   later = motion.creep(edit trial, list, trial.steps + stone.slot_count)
   words.append(later)
 
@@ -125,7 +144,7 @@ pub fn forecast(disk: Stone, list: Dictionary, verse: Verse, start: Size) -> Lis
     }
   }
 
-  words.filter(word => is_made_by(word, verse, start))
+  Forecast { words: words.filter(word => is_made_by(word, verse, start)), resting_step }
 }
 
 // Once the line has left the rim, its words in the whole harvest are the very list that was shown.

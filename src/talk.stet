@@ -178,7 +178,13 @@ fn count_words(count: Int) -> Text { count.with_noun("word", "words") }
 
 fn summary(shown: Preview) -> Text {
   when = if shown.has_deadline { "within {ticks_to_decide} ticks" } else { "it next" }
-  "it would make {count_words(shown.words.size)} if you `write` {when}"
+  waiting = if shown.waiting_count == 0 {
+    ""
+  } else {
+    ", though {shown.waiting_count} must wait for later lines"
+  }
+
+  "it would make {count_words(shown.words.size)} if you `write` {when}{waiting}"
 }
 
 fn Session.preview(edit self, line: Line) -> Text {

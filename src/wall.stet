@@ -7,8 +7,8 @@ import ./harvest { Word, harvests_join, is_harvest }
 import ./motion
 import ./news { News }
 import ./poem { Poem }
-import ./preview { Booking }
-import ./stone { Rest, Stone }
+import ./preview { Booking, Forecast }
+import ./stone { Letter, Rest, Stone }
 import ./verse { Author, Verse }
 import ./writers { Writers }
 
@@ -181,7 +181,8 @@ pub fn Wall.tick(edit self, edit tx: Tx) {
 pub data Preview {
   booking: Booking,
   words: List<Word>,
-  has_deadline: Bool,  // Ticks can take the stone past its place.
+  has_deadline: Bool,   // Ticks can take the stone past its place.
+  waiting_count: Size,  // the words that would still be on their way when the stone rests
 }
 
 pub fn Wall.preview(edit self, verse: Verse, is_warning: Bool = false) -> Preview {
@@ -194,14 +195,25 @@ pub fn Wall.preview(edit self, verse: Verse, is_warning: Bool = false) -> Previe
   // It has a deadline unless its place is where the stone rests.
   claim result.has_deadline == not stone.rests_at(@stone.tape, result.booking.start(), @rest)
 
+  // **The words that must wait** are those beyond the step where ticks alone would leave the stone.
+  claim if @rest is none { result.waiting_count == 0 }
+  claim every future: List<Letter?> {
+    if preview.goes_in_next(future, @stone.tape, verse, result.booking.start())
+        and preview.comes_to_rest(future, result.booking.start() + verse.line.size, @rest) {
+      result.waiting_count == result.words.count(word => word.step > future.size)
+    }
+  }
+
   // **A preview changes nothing for anyone else.**
   claim identical(self, Wall { ..old self, writers: @writers, shown: @shown })
   claim @writers.spares_others(old @writers, verse.author)
 
   booking = preview.book(@stone, @rest, is_warning)
-  words = preview.forecast(@stone, @list.value, verse, booking.start())
+  Forecast { words, resting_step } =
+    preview.forecast(@stone, @list.value, @rest, verse, booking.start())
+  waiting_count = if resting_step is some(step) { words.count(word => word.step > step) } else { 0 }
   has_deadline = @stone.ticks_until_rest(@rest) != booking.start() - @stone.steps
-  seen = Preview { booking, words, has_deadline }
+  seen = Preview { booking, words, has_deadline, waiting_count }
   @writers.book(verse, booking)
   @shown = proof_only(@shown.with_entry(verse, seen))
   seen
