@@ -1,10 +1,13 @@
 // What the scripts share. Each runs in an empty folder, with the program's path in PROGRAM and a
 // free port in PORT.
 import exec
+import io
 import net
 import settings
 import sockets
 import unix
+
+pub const sample_words: [u8] = embed "../words.txt"
 
 fn server_port() -> net.Port { settings.port("PORT") else panic("PORT isn't set") }
 
@@ -27,9 +30,9 @@ pub fn start(tick: Literal, memory: Setting, folder: Str? = none, rest: Int? = n
   server
 }
 
-pub fn stop(server: exec.Child) {
+pub fn stop(server: exec.Child, signal: unix.SignalKind = :term) {
   // On Windows, :term is a kill.
-  stopped = exec.stop(server, :term, 10s)
+  stopped = exec.stop(server, signal, 10s)
   if stopped is not :exited(0) and Process.system() is not :windows {
     panic("the server didn't stop cleanly")
   }
@@ -63,14 +66,39 @@ pub fn ask(client: net.Conn, line: Str) -> Text {
   reply
 }
 
+pub fn expect_carved(reply: Str, step: Int) {
+  if not reply.contains("ok: step {step}, carved") { panic("not carved at step {step}: {reply}") }
+}
+
 pub fn join(name: Str) -> net.Conn { greet(net.connect("127.0.0.1", server_port()), name) }
 
-// Joins from another loopback address, which has a pace of its own. Not every system has them.
-pub fn join_from(address: net.Host, name: Str) -> net.Conn? {
+// Not every system has more than one loopback address. If this one doesn't, the script is skipped.
+pub fn has_many_addresses() -> Bool {
+  :ok(socket) = Sockets.open(:ipv4) else panic("there's no socket")
+  if Sockets.bind(socket, "127.1.0.1", 0) is :done { return true }
+
+  file = Env.get("SKIP_FILE") else panic("SKIP_FILE isn't set")
+  io.save("{file}", "this system has just one loopback address")
+  false
+}
+
+// Players who each come from a loopback address of their own, so that each has its own pace.
+pub data Crowd { count: Size = 0 }
+
+pub fn Crowd.join(edit self, name: Str) -> net.Conn {
+  address = net.any_host("127.1.{@count / 250}.{@count % 250 + 1}")
+  @count += 1
   :ok(client) = Sockets.open(:ipv4) else panic("there's no socket")
-  if Sockets.bind(client, address, 0) is not :done { return none }
+  :done = Sockets.bind(client, address, 0) else panic("there's no such address")
   :connected = Sockets.connect(client, "127.0.0.1", server_port()) else panic("nobody is listening")
   greet(client, name)
+}
+
+// Joins, sends a command that has to succeed, and quits.
+pub fn Crowd.visit(edit self, name: Str, line: Str) {
+  client = @join(name)
+  _ = ask(client, line)
+  _ = ask(client, "quit")
 }
 
 fn greet(take client: net.Conn, name: Str) -> net.Conn {
