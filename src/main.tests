@@ -735,6 +735,29 @@ test "a warning outlasts a restart" with scenarios {
   })
 }
 
+// What a player is doing as the server is told to stop.
+type Pose = idle | typing | watching | not_reading
+
+test "a clean stop leaves the folder just as a kill would" with scenarios {
+  set_time_limit(120s)
+  with_ann_and_bo(saving_options(tick: "100ms"), () => {
+    // Comings and goings are saved by the hundred.
+    for number in 0..each(0, 120) { join("guest{number}") }
+    _ = ask("ann", "write {moon}")
+    _ = ask("bo", "preview {rain}")
+    match each(Pose.all) {
+      :idle => {}
+      :typing => _ = write_bytes("ann", "write slow", 10ms)
+      :watching => _ = ask("ann", "watch")
+      :not_reading => _ = write_bytes("ann", "look\n".repeat(500), 0s)
+    }
+
+    before = files_on_disk()
+    send_sigterm()
+    expect files_on_disk() == before
+  })
+}
+
 test "a warning that was lost while its writer was away doesn't come back" with scenarios {
   with_saved_wall(() => {
     hold_rain_back()
