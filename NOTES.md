@@ -25,6 +25,7 @@ None.
 12. Without `--rest`, the stone never rests, and every answer is as it was before there was such an option.
 13. If my line is carved where its preview said and ticks alone follow, under the same `--rest`, it makes
     exactly the listed words that weren't said to wait.
+14. A clean stop never loses anything that a kill would have kept.
 
 ## Other rules
 - An author is a name. One person who takes two names counts as two authors.
@@ -33,6 +34,7 @@ None.
   or preview.
 - With `--data`, everyone who was here leaves at a restart, at the step where the wall stopped. Those
   without previews go first, so that the limit on names costs as few previews as it can.
+- SIGTERM or SIGINT stops the ticks at once. Commands that have fully arrived are still answered.
 - `lost+found` and names that begin with a dot don't count as other files in the `--data` folder.
 - `--rest` isn't saved. A tick that finds the stone resting writes nothing to disk.
 - If a save fails, the server says why and exits with code 1. The command gets no reply.

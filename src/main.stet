@@ -38,7 +38,8 @@ Options is cli.Cli { folder as "--data" }
 fn keep_ticking(interval: Duration) {
   claim before keeper.change(_, is_shown) { is_shown }
 
-  while tasks.sleep(interval) is :woke {
+  // A shutdown can take seconds, in which ticks would use up the time that previews were given.
+  while tasks.sleep(interval) is :woke and not listener.is_stopping() {
     tasks.isolated(() => {
       // Even a change that does nothing would be saved, and a wall may rest for months.
       if keeper.read(wall => wall.is_resting()) { return }

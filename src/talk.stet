@@ -37,7 +37,10 @@ pub const options: listener.Options = listener.Options {
 // However the connection ends, its Writer is dropped, and that frees the name.
 unique type Writer { name: Author } cleanup leave(name)
 
+// At a shutdown, everyone stays on the wall, as after a kill. The next start has them leave in the
+// order that costs the fewest previews.
 fn leave(name: Author) {
+  if listener.is_stopping() { return }
   keeper.change(name, is_shown: false, (wall, _) => wall.leave(name))
 }
 
