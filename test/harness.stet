@@ -8,6 +8,9 @@ import sockets
 import unix
 
 pub const sample_words: [u8] = embed "../words.txt"
+pub const moon = "the moon is a slow wheel over the water"
+pub const rain = "and the rain read it aloud to the stones"
+pub const heron = "a heron stands in the shallows"
 
 fn server_port() -> net.Port { settings.port("PORT") else panic("PORT isn't set") }
 

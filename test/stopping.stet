@@ -2,11 +2,7 @@
 import io
 import net
 import unix
-import ./harness { Crowd, ask }
-
-const moon = "the moon is a slow wheel over the water"
-const rain = "and the rain read it aloud to the stones"
-const heron = "a heron stands in the shallows"
+import ./harness { Crowd, ask, heron, moon, rain }
 
 fn leave_previews(folder: Str) {
   server = harness.start(tick: "1h", memory: "256M", folder: folder, rest: 6)

@@ -1,0 +1,95 @@
+// Ways to fill the built server's memory with previews, and then with lines that are held back.
+import net
+import tasks
+import ./harness { Crowd, ask, heron, moon, rain, try_ask }
+
+fn wait_for_rest(client: net.Conn) {
+  for _ in 0..1000 {
+    if ask(client, "verses").ends_with("resting\n") { return }
+    _ = tasks.sleep(10ms)
+  }
+
+  panic("the stone didn't come to rest")
+}
+
+// Returns false once a preview is refused.
+pub fn preview_numbers(client: net.Conn, count: Size, width: Size) -> Bool {
+  for number in 0..count {
+    reply = try_ask(client, "preview {number.zero_pad(width)}") else panic("the server hung up")
+    if reply.starts_with("no: the wall has no room for a preview") { return false }
+    if not reply.starts_with("ok: ") { panic("a preview was refused: {reply}") }
+  }
+
+  true
+}
+
+// n0, n1 and so on come in turn until one is refused. Returns how many came before that one.
+fn fill_with_previews(edit crowd: Crowd, count: Size, width: Size) -> Size {
+  for number in 0..1100 {
+    client = crowd.join("n{number}")
+    has_room = preview_numbers(client, count, width)
+    _ = ask(client, "quit")
+    if not has_room { return number }
+  }
+
+  panic("the memory should have filled up")
+}
+
+fn have_lines_held_back(client: net.Conn) {
+  for number in 0..250 {
+    reply = try_ask(client, "write {number.zero_pad(60)}") else panic("the server hung up")
+    if not reply.starts_with("no: ") { panic("a line wasn't held back: {reply}") }
+  }
+}
+
+// Returns the reply that carved the line, which has to be the first or the second.
+pub fn insist(client: net.Conn, line: Str) -> Text {
+  first = try_ask(client, "write {line}") else panic("the server hung up at a write")
+  if first.contains("no: ") { ask(client, "write") } else { first }
+}
+
+// Names that have pushed out a preview swap their short lines for long ones.
+pub fn hoarders_come_back(memory: Setting, folder: Str?) {
+  var server = harness.start(tick: "10ms", memory: memory, folder: folder, rest: 6)
+  var crowd = Crowd {}
+  ann = crowd.join("ann")
+  _ = ask(ann, "write {moon}")
+  wait_for_rest(ann)
+  _ = ask(ann, "quit")
+
+  count = fill_with_previews(edit crowd, count: 251, width: 1)
+  for number in 0..min(count, 300) {
+    client = crowd.join("n{number}")
+    have_lines_held_back(client)
+    _ = ask(client, "quit")
+  }
+
+  if folder is not none {
+    harness.kill(server)
+    server = harness.start(tick: "10ms", memory: memory, folder: folder, rest: 6)
+  }
+
+  harness.expect_carved(insist(crowd.join("bo"), rain), step: 85)
+  harness.stop(server)
+}
+
+// Once a name has been dropped, new ones have each of their lines held back.
+pub fn newcomers_stay(memory: Setting) {
+  server = harness.start(tick: "10ms", memory: memory, rest: 6)
+  var crowd = Crowd {}, here = List<net.Conn>()
+  ann = crowd.join("ann")
+  _ = ask(ann, "write {moon}")
+  wait_for_rest(ann)
+
+  for number in 0..=10_000 { crowd.visit("n{number}", "preview x") }
+  _ = fill_with_previews(edit crowd, count: 249, width: 60)
+  for number in 0..50 {
+    here.push(crowd.join("m{number}"))
+    have_lines_held_back(here[number])
+  }
+
+  harness.expect_carved(ask(ann, "write {heron}"), step: 75)
+  wait_for_rest(ann)
+  harness.expect_carved(insist(crowd.join("bo"), rain), step: 121)
+  harness.stop(server)
+}
