@@ -68,7 +68,7 @@ pub type Wall {
   claim every method except [preview, write] { identical(@shown, old @shown) }
 
   // Neither a tick nor a newcomer costs anyone a preview.
-  claim every method except [preview, write, leave] {
+  claim every method except [preview, write, leave, give_way] {
     every verse: Verse { @writers.booking(verse) == (old @writers).booking(verse) }
   }
 
@@ -139,6 +139,9 @@ pub fn Wall.leave(edit self, author: Author) {
 
   @writers.leave(author, @stone)
 }
+
+// Forgets some of this name's previews, to make room.
+pub fn Wall.give_way(edit self, author: Author) { @writers.give_way(author, @stone) }
 
 fn gather(edit gathered: Poem, edit told: News, words: [Word]) {
   claim gathered.added == old gathered.added + words

@@ -9,10 +9,16 @@ import ./verse { Author, Line, Verse }
 
 const max_bookings = 250  // for each name
 
+// A wall that's short of room still keeps this many bookings for each name that's here, and for
+// the latest names to leave with no more than that.
+const few_bookings = 10
+const latest_to_leave = 100
+
 pub type Writer {
   bookings: Map<Line, Booking> = Map(),  // for the lines that were previewed, oldest first
-  forgotten_at: Size? = none,            // when the latest preview that didn't fit there was made
-  left_at: Size? = none,                 // none while they're connected
+  forgotten_at: Size? = none,  // when the latest preview that didn't fit there was made
+  left_at: Size? = none,  // none while they're connected
+  departure: Size = 0,  // Those who left later have higher numbers, even at the same step.
 }
 
 pub Writer is Bytes
@@ -22,6 +28,7 @@ pub type Writers {
   by_name: Table<Author, Writer> = Table(),
   pub readonly dropped_at: Size? = none,  // when that last happened
   max_names: Size,
+  last_departure: Size = 0,
 }
 
 pub fn Writers.new(max_names: Size = 10_000) -> Writers { Writers { max_names } }
@@ -126,7 +133,8 @@ pub fn Writers.leave(edit self, author: Author, disk: Stone) {
     @by_name.remove(author)
     @dropped_at = disk.steps
   } else {
-    @by_name.put(author, Writer { ..writer, left_at: disk.steps })
+    @last_departure += 1
+    @by_name.put(author, Writer { ..writer, left_at: disk.steps, departure: @last_departure })
   }
 }
 
@@ -186,6 +194,50 @@ pub fn Writers.release_absent(edit self, disk: Stone) {
   }
 }
 
+// ## Making room
+
+// Those who are away, from the first to leave to the last.
+fn Writers.away(self) -> List<Author> {
+  names = @by_name.keys_where((_, writer) => writer.left_at is not none)
+  names.sorted_by(name => (@by_name.at(name).departure, name))
+}
+
+// Who gives way to a wall that's short of memory, in order. The largest hoards go first, and then
+// those who have been away the longest.
+pub fn Writers.giving_way(self) -> List<Author> {
+  hoarders = @by_name.keys_where((_, writer) => writer.bookings.size > few_bookings)
+  others = @away().filter(name => @by_name.at(name).bookings.size <= few_bookings)
+  hoarders.sorted_by(name => (-@by_name.at(name).bookings.size, name))
+    + others.first_items(max(others.size - latest_to_leave, 0))
+}
+
+// A name that's away is dropped, and one that's here keeps just its latest few previews.
+pub fn Writers.give_way(edit self, author: Author, disk: Stone) {
+  claim if (old @dropped_at else 0) <= disk.steps { @follows(old self, disk.tape, changed: none) }
+
+  writer = @by_name.get(author) else return
+  if writer.left_at is not none {
+    @by_name.remove(author)
+    @dropped_at = disk.steps
+  } else if writer.bookings.size > few_bookings {
+    @by_name.put(author, writer.with_few_bookings())
+  }
+}
+
+// The bookings go in a new Map, since the old one would hold on to its room.
+fn Writer.with_few_bookings(self) -> Writer {
+  var kept = Writer { ..self, bookings: Map() }
+  for index, line in @bookings.keys() {
+    if index < @bookings.size - few_bookings {
+      kept.forgotten_at = max(kept.forgotten_at else 0, @bookings[line].made_at)
+    } else {
+      kept.bookings[line] = @bookings[line]
+    }
+  }
+
+  kept
+}
+
 // ## Saving
 
 pub fn Writers.names(self) -> List<Author> { @by_name.keys() }
@@ -193,6 +245,7 @@ pub fn Writers.names(self) -> List<Author> { @by_name.keys() }
 pub fn Writers.row(self, author: Author) -> Writer? { @by_name.get(author) }
 
 pub fn Writers.restore(edit self, author: Author, take row: Writer?) {
+  @last_departure = max(@last_departure, row?.departure else 0)
   if take row is some(writer) { @by_name.put(author, writer) } else { @by_name.remove(author) }
 }
 

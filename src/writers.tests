@@ -103,3 +103,51 @@ test "at a restart, those without previews make room for those who have some" {
   expect writers.names() == [previewer] and not writers.is_here(previewer)
   expect writers.booking(Verse { author: previewer, line: "moth" }) is not none
 }
+
+// ## Making room
+
+fn Writers.book_numbers(edit self, author: Author, count: Size, disk: Stone) {
+  for number in 0..count {
+    @book(Verse { author, line: "{number}" }, preview.book(disk))
+  }
+}
+
+test "the largest hoards give way first, and then the names that left longest ago" {
+  var writers = Writers.new()
+  disk = Stone.new()
+  for (name, count) in [("ann", 10), ("bo", 11), ("cy", 250), ("di", 12)] {
+    writers.join(name)
+    writers.book_numbers(name, count, disk)
+  }
+
+  writers.leave("di", disk)
+  for number in reverse 0..102 { writers.drop_in("guest{number}", disk) }
+  expect writers.giving_way() == ["cy", "di", "bo", "guest101", "guest100"]
+}
+
+type Hoard = Size where it <= 30
+
+test "once all have given way, little is left, and no preview is lost unnoticed" (
+  hoards: [(Hoard, Bool); 4],
+) {
+  var writers = Writers.new()
+  disk = Stone.new()
+  for number, (count, stays) in hoards {
+    writers.join("n{number}")
+    writers.book_numbers("n{number}", count, disk)
+    if not stays { writers.leave("n{number}", disk) }
+  }
+
+  for name in writers.giving_way() { writers.give_way(name, disk) }
+  expect writers.giving_way().is_empty()
+  for number, (count, stays) in hoards {
+    author: Author = "n{number}"
+    expect writers.is_here(author) == stays
+    if count > 10 { expect writers.may_have_forgotten(author, disk) }
+    if count <= 10 and stays { expect not writers.may_have_forgotten(author, disk) }
+    for line in 0..count {
+      is_kept = writers.booking(Verse { author, line: "{line}" }) is not none
+      expect is_kept == (count <= 10 or (stays and line >= count - 10))
+    }
+  }
+}
