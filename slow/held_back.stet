@@ -8,5 +8,5 @@ fn main() {
   io.save("words.txt", harness.sample_words)
   hoarders.hoarders_come_back(memory: "32M", folder: none)
   hoarders.hoarders_come_back(memory: "32M", folder: "wall")
-  hoarders.newcomers_stay(memory: "32M")
+  hoarders.newcomers_stay(memory: "32M", newcomers: 50)
 }

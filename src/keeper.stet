@@ -3,6 +3,7 @@
 //
 // With a journal, a change is committed and saved in one call, during which no other task runs. So
 // whatever a player is shown is already on disk.
+import serving
 import shared_state { Draft, Request, Response, SharedState, Tx }
 import tasks
 import ./journal { Journal }
@@ -16,21 +17,31 @@ pub type Keeper { state: SharedState<Wall>, journal: Journal? }
 
 pub shared port Shared = Keeper { handle, commit }
 
-pub fn new(take state: Wall, take saved_in: Journal?) -> Keeper {
+pub fn new(take loaded: Wall, take saved_in: Journal?) -> Keeper {
+  // A wall that was saved with more memory may be too full even for a change that makes room.
+  var state = loaded
+  if is_nearly_full() {
+    while not has_room_for_a_line() {
+      names = state.writers.next_to_give_way()
+      if names.is_empty() { break }
+      state.give_way(names)
+    }
+  }
+
   Keeper { state: shared_state.new(state, Wall.visit_tables), journal: saved_in }
 }
 
 fn Keeper.handle(edit self, request: Request) -> Response<Wall> { @state.handle(request) }
 
 // Returns false if the draft is out of date, and has to be made again.
-fn Keeper.commit(edit self, take draft: Draft<Wall>, author: Author?, is_shown: Bool) -> Bool {
+fn Keeper.commit(edit self, take draft: Draft<Wall>, names: [Author], is_shown: Bool) -> Bool {
   // **Nothing unsaved is shown.** Other tasks only run again once the change has been saved.
   claim if result and is_shown and old @journal is not none { Journal.save returned _ }
 
   if shared_state.commit_with(edit @state, draft, () => true) is none { return false }
 
   edit log = @journal else return true
-  if author is some(name) { log.note_name(name) }
+  for name in names { log.note_name(name) }
   if is_shown or log.unsaved_names.size >= max_unsaved_names {
     log.save(shared_state.current(@state)) catch e {
       Log.line("stopping, since the wall can't be saved: {e.detail()}")
@@ -52,11 +63,36 @@ pub fn change<R: Owned, E>(
   is_shown: Bool = true,
   f: pure fn(edit Wall, edit Tx) -> R fails E,
 ) -> R fails E {
-  claim before Shared.commit(_, name, must_save) { name == author and must_save == is_shown }
+  if is_nearly_full() { make_room() }
+  apply(if author is some(name) { [name] } else { [] }, is_shown, f)
+}
+
+// Previews are refused at 70% of the memory, and a change that adds anything fails at 75%.
+fn is_nearly_full() -> Bool { serving.lasts_past(72, 0) }
+
+// A push can find thousands of words, and needs room for several copies of them.
+fn has_room_for_a_line() -> Bool { not serving.lasts_past(50, 0) }
+
+// Forgets previews until there's room for a line, or no more may go. A restart may bring some back,
+// which does no harm.
+pub fn make_room() {
+  while not has_room_for_a_line() {
+    names = read(wall => wall.writers.next_to_give_way())
+    if names.is_empty() { return }
+    apply(names, is_shown: false, (wall, _) => wall.give_way(names))
+  }
+}
+
+fn apply<R: Owned, E>(
+  names: [Author],
+  is_shown: Bool,
+  f: pure fn(edit Wall, edit Tx) -> R fails E,
+) -> R fails E {
+  claim before Shared.commit(_, changed, must_save) { changed == names and must_save == is_shown }
 
   outcome = shared_state.change_with(
     request => Shared.handle(request),
-    (draft, answer) => if Shared.commit(draft, author, is_shown) { some(answer) } else { none },
+    (draft, answer) => if Shared.commit(draft, names, is_shown) { some(answer) } else { none },
     f,
   )
 

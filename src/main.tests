@@ -1,5 +1,6 @@
 // These tests run the real main on a simulated network and clock, so a wait takes no time and a
 // race can be repeated.
+import runtime
 import tasks
 import server/scenarios { checkpoint, close, send_sigterm, wait, write_bytes, write_bytes_until }
 import server/scenarios { kill, power_loss, start }
@@ -1475,5 +1476,54 @@ test "a forgotten preview slows only its own writer, until someone else writes" 
     // This pushes out a preview too, but that one was made before ann's line.
     _ = ask("bo", "preview another")
     expect ask("bo", "write 0") == "ok: step 6, carved \"0\"\n"
+  })
+}
+
+// Memory is short for one tick.
+fn run_short_of_memory() {
+  runtime.simulate_memory_shortage(true)
+  wait(1m)
+  runtime.simulate_memory_shortage(false)
+}
+
+test "short of memory, a name keeps its last ten previews, and is told of any other"
+    with scenarios {
+  with_ann_and_bo(saving_options(), () => {
+    _ = ask("ann", "write {moon}")
+    _ = ask("bo", "preview {rain}")
+    later_previews = each(9, 10)
+    preview_numbers("bo", later_previews)
+    is_away = each(false, true)
+    if is_away { _ = ask("bo", "quit") }
+
+    run_short_of_memory()
+    if is_away { reconnect("bo") }
+    _ = ask("ann", "preview {heron}")
+    if each(false, true) { restart() }
+
+    reply = ask("bo", "write {rain}")
+    if later_previews == 9 { return expect_carved_at(93, rain, reply) }
+    expect reply.contains("no: a preview of that line may have been forgotten")
+    expect_carved_at(94, rain, ask("bo", "write"))
+  })
+}
+
+test "writers who give way to each other at once each keep their warning" with scenarios {
+  with_server(() => {
+    names = ["ann", "bo", "cy"]
+    for name in names {
+      join(name)
+      preview_numbers(name, 11)
+    }
+
+    runtime.simulate_memory_shortage(true)
+    _ = simulate(only: [], () => tasks.map(names, name => {
+      expect ask(name, "write {name}").starts_with("no: a preview of that line may have been")
+    }))
+
+    runtime.simulate_memory_shortage(false)
+    replies = simulate(only: [], () => tasks.map(names, name => ask(name, "write")))
+    expect replies.count(reply => reply.contains("carved")) == 3
+    expect replies.count(reply => reply.contains(overtaken)) == 2
   })
 }

@@ -201,8 +201,7 @@ fn Session.preview(edit self, line: Line) -> Text {
 
   verse = @sign(line, preview_pace)
 
-  // This stops short of the limit on changes, which leaves room to join and write. A line frees the
-  // previews of those who have left.
+  // A preview that's asked for never makes another give way.
   if not config.has_memory_for_growth() { fail Refusal.no_room }
   shown = keeper.change(verse.author, (wall, _) => wall.preview(verse))
   @last_previewed = line
@@ -218,6 +217,7 @@ fn Session.write(edit self, line: Line) -> Text {
   claim before keeper.change(author, is_shown) { is_shown and author == (old @writer)?.name }
 
   verse = @sign(line, write_pace)
+  keeper.make_room()
   (outcome, step) = keeper.change(verse.author, (wall, tx) => {
     claim Wall.write.calls.size == 1
 

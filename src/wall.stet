@@ -140,8 +140,10 @@ pub fn Wall.leave(edit self, author: Author) {
   @writers.leave(author, @stone)
 }
 
-// Forgets some of this name's previews, to make room.
-pub fn Wall.give_way(edit self, author: Author) { @writers.give_way(author, @stone) }
+// Forgets some of these names' previews, to make room.
+pub fn Wall.give_way(edit self, names: [Author]) {
+  for name in names { @writers.give_way(name, @stone) }
+}
 
 fn gather(edit gathered: Poem, edit told: News, words: [Word]) {
   claim gathered.added == old gathered.added + words

@@ -10,9 +10,13 @@ import ./verse { Author, Line, Verse }
 const max_bookings = 250  // for each name
 
 // A wall that's short of room still keeps this many bookings for each name that's here, and for
-// the latest names to leave with no more than that.
+// each of the latest names to leave.
 const few_bookings = 10
 const latest_to_leave = 100
+
+// Names give way together, or the little that each keeps would be spread over the pages that were
+// freed, and hold on to them.
+const batch_size = 25
 
 pub type Writer {
   bookings: Map<Line, Booking> = Map(),  // for the lines that were previewed, oldest first
@@ -196,31 +200,47 @@ pub fn Writers.release_absent(edit self, disk: Stone) {
 
 // ## Making room
 
-// Those who are away, from the first to leave to the last.
-fn Writers.away(self) -> List<Author> {
-  names = @by_name.keys_where((_, writer) => writer.left_at is not none)
-  names.sorted_by(name => (@by_name.at(name).departure, name))
+// Up to `count` of the names that have a rank, lowest first. Memory is short, so this lists no
+// more.
+fn Writers.lowest(self, count: Int, rank: fn(Writer) -> Int?) -> List<Author> {
+  var found = List<(Int, Author)>()
+  @by_name.each((name, writer) => {
+    entry = (rank(writer) else return, name)
+    position = found.partition_point(other => other < entry)
+    if position < count {
+      found.insert(position, entry)
+      found.truncate(count)
+    }
+  })
+
+  found.map(entry => entry.1)
 }
 
-// Who gives way to a wall that's short of memory, in order. The largest hoards go first, and then
-// those who have been away the longest.
-pub fn Writers.giving_way(self) -> List<Author> {
-  hoarders = @by_name.keys_where((_, writer) => writer.bookings.size > few_bookings)
-  others = @away().filter(name => @by_name.at(name).bookings.size <= few_bookings)
-  hoarders.sorted_by(name => (-@by_name.at(name).bookings.size, name))
-    + others.first_items(max(others.size - latest_to_leave, 0))
+// The next few of those who have been away the longest, leaving out the `spared` who left last.
+fn Writers.longest_away(self, spared: Size) -> List<Author> {
+  away = @by_name.count((_, writer) => writer.left_at is not none)
+  @lowest(min(away - spared, batch_size), writer => writer.left_at.map(_ => writer.departure))
 }
 
-// A name that's away is dropped, and one that's here keeps just its latest few previews.
+// The next few to give way to a wall that's short of memory. The largest hoards go first.
+pub fn Writers.next_to_give_way(self) -> List<Author> {
+  hoarders = @lowest(batch_size, writer => {
+    if writer.bookings.size > few_bookings { -writer.bookings.size } else { none }
+  })
+
+  if hoarders.is_empty() { @longest_away(spared: latest_to_leave) } else { hoarders }
+}
+
+// A hoarder keeps just their latest few previews. Any other name is dropped, if it's away.
 pub fn Writers.give_way(edit self, author: Author, disk: Stone) {
   claim if (old @dropped_at else 0) <= disk.steps { @follows(old self, disk.tape, changed: none) }
 
   writer = @by_name.get(author) else return
-  if writer.left_at is not none {
+  if writer.bookings.size > few_bookings {
+    @by_name.put(author, writer.with_few_bookings())
+  } else if writer.left_at is not none {
     @by_name.remove(author)
     @dropped_at = disk.steps
-  } else if writer.bookings.size > few_bookings {
-    @by_name.put(author, writer.with_few_bookings())
   }
 }
 

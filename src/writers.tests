@@ -112,6 +112,17 @@ fn Writers.book_numbers(edit self, author: Author, count: Size, disk: Stone) {
   }
 }
 
+// Goes on until nobody else may give way. Returns those who did, in order.
+fn Writers.make_room(edit self, disk: Stone) -> List<Author> {
+  var all = List<Author>()
+  loop {
+    names = @next_to_give_way()
+    if names.is_empty() { return all }
+    for name in names { @give_way(name, disk) }
+    all += names
+  }
+}
+
 test "the largest hoards give way first, and then the names that left longest ago" {
   var writers = Writers.new()
   disk = Stone.new()
@@ -122,7 +133,7 @@ test "the largest hoards give way first, and then the names that left longest ag
 
   writers.leave("di", disk)
   for number in reverse 0..102 { writers.drop_in("guest{number}", disk) }
-  expect writers.giving_way() == ["cy", "di", "bo", "guest101", "guest100"]
+  expect writers.make_room(disk) == ["cy", "di", "bo", "di", "guest101", "guest100"]
 }
 
 type Hoard = Size where it <= 30
@@ -138,16 +149,14 @@ test "once all have given way, little is left, and no preview is lost unnoticed"
     if not stays { writers.leave("n{number}", disk) }
   }
 
-  for name in writers.giving_way() { writers.give_way(name, disk) }
-  expect writers.giving_way().is_empty()
+  _ = writers.make_room(disk)
   for number, (count, stays) in hoards {
     author: Author = "n{number}"
     expect writers.is_here(author) == stays
-    if count > 10 { expect writers.may_have_forgotten(author, disk) }
-    if count <= 10 and stays { expect not writers.may_have_forgotten(author, disk) }
+    expect writers.may_have_forgotten(author, disk) == (count > 10)
     for line in 0..count {
       is_kept = writers.booking(Verse { author, line: "{line}" }) is not none
-      expect is_kept == (count <= 10 or (stays and line >= count - 10))
+      expect is_kept == (line >= count - 10)
     }
   }
 }

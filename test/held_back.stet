@@ -8,5 +8,5 @@ fn main() {
 
   // The list takes up much of the memory, so that the rest fills sooner.
   io.save("words.txt", List.filled_by(100_000, i => "a{i}").join("\n"))
-  hoarders.newcomers_stay(memory: "16M")
+  hoarders.newcomers_stay(memory: "16M", newcomers: 25)
 }

@@ -1,4 +1,5 @@
 // Ways to fill the built server's memory with previews, and then with lines that are held back.
+import io
 import net
 import tasks
 import ./harness { Crowd, ask, heron, moon, rain, try_ask }
@@ -13,7 +14,7 @@ fn wait_for_rest(client: net.Conn) {
 }
 
 // Returns false once a preview is refused.
-pub fn preview_numbers(client: net.Conn, count: Size, width: Size) -> Bool {
+fn preview_numbers(client: net.Conn, count: Size, width: Size) -> Bool {
   for number in 0..count {
     reply = try_ask(client, "preview {number.zero_pad(width)}") else panic("the server hung up")
     if reply.starts_with("no: the wall has no room for a preview") { return false }
@@ -43,7 +44,7 @@ fn have_lines_held_back(client: net.Conn) {
 }
 
 // Returns the reply that carved the line, which has to be the first or the second.
-pub fn insist(client: net.Conn, line: Str) -> Text {
+fn insist(client: net.Conn, line: Str) -> Text {
   first = try_ask(client, "write {line}") else panic("the server hung up at a write")
   if first.contains("no: ") { ask(client, "write") } else { first }
 }
@@ -74,7 +75,7 @@ pub fn hoarders_come_back(memory: Setting, folder: Str?) {
 }
 
 // Once a name has been dropped, new ones have each of their lines held back.
-pub fn newcomers_stay(memory: Setting) {
+pub fn newcomers_stay(memory: Setting, newcomers: Size) {
   server = harness.start(tick: "10ms", memory: memory, rest: 6)
   var crowd = Crowd {}, here = List<net.Conn>()
   ann = crowd.join("ann")
@@ -83,7 +84,7 @@ pub fn newcomers_stay(memory: Setting) {
 
   for number in 0..=10_000 { crowd.visit("n{number}", "preview x") }
   _ = fill_with_previews(edit crowd, count: 249, width: 60)
-  for number in 0..50 {
+  for number in 0..newcomers {
     here.push(crowd.join("m{number}"))
     have_lines_held_back(here[number])
   }
@@ -92,4 +93,28 @@ pub fn newcomers_stay(memory: Setting) {
   wait_for_rest(ann)
   harness.expect_carved(insist(crowd.join("bo"), rain), step: 121)
   harness.stop(server)
+}
+
+// The list takes up much of 18 MB, so that the rest fills sooner.
+pub fn save_long_list() {
+  runs = List.filled_by(7, i => "a".repeat(i + 1))
+  io.save("words.txt", (runs + List.filled_by(140_000, i => "b{i}")).join("\n"))
+}
+
+// They come in turn until a preview is refused. Returns those who have stayed.
+pub fn hoard(edit crowd: Crowd, previews_each: Size, stays: Bool) -> List<net.Conn> {
+  var here = List<net.Conn>()
+  for number in 0..10_000 {
+    client = crowd.join("n{number}")
+    has_room = preview_numbers(client, previews_each, width: 60)
+    if stays { here.push(client) } else { _ = ask(client, "quit") }
+    if not has_room { return here }
+  }
+
+  panic("the memory should have filled up")
+}
+
+// With that list and no previews, 18 MB has room for the words of these lines and a few more.
+pub fn write_a_long_poem(edit crowd: Crowd) {
+  for number in 0..10 { _ = insist(crowd.join("poet{number}"), "a".repeat(12)) }
 }
