@@ -1,8 +1,8 @@
-// Stops the built server near the limit on names, by each signal in turn.
+// Tries the built server near the limit on names.
 import io
 import net
 import unix
-import ./harness { Crowd, ask, heron, moon, rain }
+import ./harness { Crowd, ask, heron, moon, rain, try_ask }
 
 fn leave_previews(folder: Str) {
   server = harness.start(tick: "1h", memory: "256M", folder: folder, rest: 6)
@@ -28,6 +28,28 @@ fn stop_with_a_preview(folder: Str, signal: unix.SignalKind) {
   harness.stop(restarted)
 }
 
+// Sends one `write` on a connection of its own.
+fn write_once(edit crowd: Crowd, name: Str, line: Str) -> Text {
+  client = crowd.join(name)
+  reply = try_ask(client, "write {line}") else panic("the server hung up")
+  _ = ask(client, "quit")
+  reply
+}
+
+fn reconnect_between_writes(folder: Str) {
+  server = harness.start(tick: "1h", memory: "256M", folder: folder, rest: 6)
+  var crowd = Crowd {}
+  for number in 9900..=10_000 { crowd.visit("n{number}", "preview x") }
+  for (name, line) in [("bo", rain), ("cy", heron), ("di", heron)] {
+    if not write_once(edit crowd, name, line).contains("may have been forgotten") {
+      panic("{name} should have been held back")
+    }
+  }
+
+  harness.expect_carved(write_once(edit crowd, "bo", rain), step: 85)
+  harness.stop(server)
+}
+
 fn main() {
   if not harness.has_many_addresses() { return }
   io.save("words.txt", harness.sample_words)
@@ -39,4 +61,6 @@ fn main() {
     for name in io.list_names("full") { io.save("copy-{number}/{name}", io.read("full/{name}")) }
     stop_with_a_preview("copy-{number}", signal)
   }
+
+  reconnect_between_writes("full")
 }
