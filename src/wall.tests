@@ -426,3 +426,34 @@ test "a watcher misses nothing of a push that makes over a thousand words" {
     :write(by_bo),
   ])
 }
+
+// ## A crowded wall
+
+type Room = Int where 0 <= it <= 3
+type Guest = Int where 0 <= it <= 5
+type Visit = previews | writes | previews_and_stays
+
+test "whatever others have left behind, a newcomer's line is in by its second write" (
+  room: Room,
+  visits: [(Guest, Visit); 8],
+  reconnects: Bool,
+) {
+  var crowded = Wall { ..new(dictionary.parse("ox")), writers: Writers.new(max_names: room) }
+  var tx = Tx.for_test()
+  for (number, visit) in visits {
+    guest = Verse { author: "guest{number}", line: "x" }
+    if not crowded.writers.is_here(guest.author) { crowded.join(guest.author) }
+    if visit is :writes { _ = crowded.write(edit tx, guest) } else { _ = crowded.preview(guest) }
+    if visit is not :previews_and_stays { crowded.leave(guest.author) }
+  }
+
+  verse = Verse { author: "bo", line: "moth" }
+  crowded.join("bo")
+  if crowded.write(edit tx, verse) is :carved(_) { return }
+  if reconnects {
+    crowded.leave("bo")
+    crowded.join("bo")
+  }
+
+  expect crowded.write(edit tx, verse) is :carved(_)
+}
