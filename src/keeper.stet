@@ -22,7 +22,7 @@ pub fn new(take loaded: Wall, take saved_in: Journal?) -> Keeper {
   var state = loaded
   if is_nearly_full() {
     while not has_room_for_a_line() {
-      names = state.writers.next_to_give_way()
+      names = state.writers.next_to_give_way(is_short_of_memory: true)
       if names.is_empty() { break }
       state.give_way(names)
     }
@@ -73,11 +73,12 @@ fn is_nearly_full() -> Bool { serving.lasts_past(72, 0) }
 // A push can find thousands of words, and needs room for several copies of them.
 fn has_room_for_a_line() -> Bool { not serving.lasts_past(50, 0) }
 
-// Forgets previews until there's room for a line, or no more may go. A restart may bring some back,
-// which does no harm.
+// Forgets previews until there's room for a line and its writer's name, or no more may go. A
+// restart may bring some back, which does no harm.
 pub fn make_room() {
-  while not has_room_for_a_line() {
-    names = read(wall => wall.writers.next_to_give_way())
+  loop {
+    is_short_of_memory = not has_room_for_a_line()
+    names = read(wall => wall.writers.next_to_give_way(is_short_of_memory))
     if names.is_empty() { return }
     apply(names, is_shown: false, (wall, _) => wall.give_way(names))
   }

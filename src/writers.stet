@@ -27,7 +27,8 @@ pub type Writer {
 
 pub Writer is Bytes
 
-// Past `max_names`, a name is dropped as it leaves, even if it has previews.
+// Past `max_names`, a name is dropped as it leaves, even if it has previews. If it has a warning,
+// the name that has been away the longest gives way instead.
 pub type Writers {
   by_name: Table<Author, Writer> = Table(),
   pub readonly dropped_at: Size? = none,  // when that last happened
@@ -128,12 +129,17 @@ pub fn Writers.leave(edit self, author: Author, disk: Stone) {
     }
   }
 
+  // However many names there are, leaving costs nobody a warning.
+  claim every verse: Verse {
+    if (old self).booking(verse) is some(booked) and booked.is_warning { @booking(verse) == booked }
+  }
+
   claim if (old @dropped_at else 0) <= disk.steps { @follows(old self, disk.tape, changed: none) }
 
   writer = @by_name.get(author) else return  // A cleanup may run twice.
   if writer.bookings.is_empty() and writer.forgotten_at == @dropped_at {
     @by_name.remove(author)  // Joining again would make the same row.
-  } else if @by_name.size() > @max_names {
+  } else if @by_name.size() > @max_names and not writer.bookings.any((_, it) => it.is_warning) {
     @by_name.remove(author)
     @dropped_at = disk.steps
   } else {
@@ -218,12 +224,15 @@ fn Writers.lowest(self, count: Int, rank: fn(Writer) -> Int?) -> List<Author> {
 
 // The next few of those who have been away the longest, leaving out the `spared` who left last.
 fn Writers.longest_away(self, spared: Size) -> List<Author> {
+  if @by_name.size() <= spared { return [] }
   away = @by_name.count((_, writer) => writer.left_at is not none)
   @lowest(min(away - spared, batch_size), writer => writer.left_at.map(_ => writer.departure))
 }
 
-// The next few to give way to a wall that's short of memory. The largest hoards go first.
-pub fn Writers.next_to_give_way(self) -> List<Author> {
+// The next few to give way. If memory is short, the largest hoards go first.
+pub fn Writers.next_to_give_way(self, is_short_of_memory: Bool) -> List<Author> {
+  if not is_short_of_memory { return @longest_away(spared: @max_names) }
+
   hoarders = @lowest(batch_size, writer => {
     if writer.bookings.size > few_bookings { -writer.bookings.size } else { none }
   })
@@ -269,7 +278,10 @@ pub fn Writers.restore(edit self, author: Author, take row: Writer?) {
   if take row is some(writer) { @by_name.put(author, writer) } else { @by_name.remove(author) }
 }
 
-pub fn Writers.restore_dropped_at(edit self, step: Size) { @dropped_at = step }
+// A restart in an older build's log may drop names that it didn't then, so the later step is kept.
+pub fn Writers.restore_dropped_at(edit self, step: Size) {
+  @dropped_at = max(@dropped_at else 0, step)
+}
 
 // A restart loses every connection. Those without previews go first, since that makes room for the
 // others. The order is fixed, so that loading the wall again drops the same names.

@@ -113,10 +113,10 @@ fn Writers.book_numbers(edit self, author: Author, count: Size, disk: Stone) {
 }
 
 // Goes on until nobody else may give way. Returns those who did, in order.
-fn Writers.make_room(edit self, disk: Stone) -> List<Author> {
+fn Writers.make_room(edit self, disk: Stone, is_short_of_memory: Bool = true) -> List<Author> {
   var all = List<Author>()
   loop {
-    names = @next_to_give_way()
+    names = @next_to_give_way(is_short_of_memory)
     if names.is_empty() { return all }
     for name in names { @give_way(name, disk) }
     all += names
@@ -159,4 +159,22 @@ test "once all have given way, little is left, and no preview is lost unnoticed"
       expect is_kept == (line >= count - 10)
     }
   }
+}
+
+test "past the limit on names, one with a warning takes the place of the longest away" {
+  var writers = Writers.new(max_names: 2)
+  disk = Stone.new()
+  for name in ["cy", "bo"] { writers.drop_in(name, disk) }
+  writers.join("ann")
+  writers.book(Verse { author: "ann", line: "moth" }, preview.book(disk, is_warning: true))
+  expect writers.make_room(disk, is_short_of_memory: false).is_empty()
+
+  if each("quit", "restart") == "quit" {
+    writers.leave("ann", disk)
+  } else {
+    writers.leave_all(disk)
+  }
+
+  expect writers.make_room(disk, is_short_of_memory: false) == ["cy"]
+  expect writers.names().sorted() == ["ann", "bo"] and writers.may_have_forgotten("cy", disk)
 }

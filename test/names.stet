@@ -40,7 +40,9 @@ fn reconnect_between_writes(folder: Str) {
   server = harness.start(tick: "1h", memory: "256M", folder: folder, rest: 6)
   var crowd = Crowd {}
   for number in 9900..=10_000 { crowd.visit("n{number}", "preview x") }
-  for (name, line) in [("bo", rain), ("cy", heron), ("di", heron)] {
+
+  // n0 has been away the longest, so it makes way for these newcomers.
+  for (name, line) in [("bo", rain), ("cy", heron), ("n0", "x")] {
     if not write_once(edit crowd, name, line).contains("may have been forgotten") {
       panic("{name} should have been held back")
     }
