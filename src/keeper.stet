@@ -63,6 +63,12 @@ pub fn change<R: Owned, E>(
   is_shown: Bool = true,
   f: pure fn(edit Wall, edit Tx) -> R fails E,
 ) -> R fails E {
+  claim if succeeds {
+    last apply(changed, must_save) returned _
+      and must_save == is_shown
+      and (author is none or changed.first() == author)
+  }
+
   if is_nearly_full() { make_room() }
   apply(if author is some(name) { [name] } else { [] }, is_shown, f)
 }

@@ -21,6 +21,9 @@ claim never uses wall.Wall.write except [talk.Session.write]
 // Nothing else takes a preview, which would replace the one that its writer saw.
 claim never uses wall.Wall.preview except [talk.Session.preview, wall.Wall.write]
 
+// Previews only give way to make room.
+claim never uses wall.Wall.give_way except [keeper.new, keeper.make_room]
+
 // Every change goes through the one function that's proved to save it.
 claim never uses shared_state.commit_with except [keeper.Keeper.commit]
 

@@ -165,6 +165,27 @@ pub proof fn preview_comes_true(
   harvest.order_is_unique(harvested.filter(word => is_made_by(word, verse, start)), shown)
 }
 
+// At any time before then, they're just those that were shown with a step that has come.
+pub proof fn preview_comes_true_so_far(
+  shown: [Word],
+  harvested: [Word],
+  before: [Letter?],
+  future: [Letter?],
+  list: Dictionary,
+  verse: Verse,
+  start: Size,
+) {
+  require foretells(shown, before, list, verse, start), goes_in_next(future, before, verse, start)
+  require harvest.is_harvest(harvested, future, list, 0, future.size)
+  claim harvested.filter(word => is_made_by(word, verse, start))
+    == shown.filter(word => word.step <= future.size)
+
+  harvest.order_is_unique(
+    harvested.filter(word => is_made_by(word, verse, start)),
+    shown.filter(word => word.step <= future.size),
+  )
+}
+
 proof fn futures_agree(
   a: [Letter?],
   b: [Letter?],

@@ -104,7 +104,7 @@ fn Session.run(edit self, request: Command) -> Text {
   claim Wall.tick never called
   claim if request is not :write(_) { Wall.write never called }
   claim if succeeds and request is not :write(_) | :join(_) | :preview(_) {
-    keeper.change never called
+    keeper.change never called and keeper.make_room never called
   }
 
   // A line is tried once, so one that's held back waits until its writer has seen why.
@@ -214,6 +214,7 @@ fn Session.write(edit self, line: Line) -> Text {
   }
 
   claim keeper.change.calls.size <= 1
+  claim before keeper.change(_) { keeper.make_room returned _ }
   claim before keeper.change(author, is_shown) { is_shown and author == (old @writer)?.name }
 
   verse = @sign(line, write_pace)

@@ -142,6 +142,10 @@ pub fn Wall.leave(edit self, author: Author) {
 
 // Forgets some of these names' previews, to make room.
 pub fn Wall.give_way(edit self, names: [Author]) {
+  // **Others' hoards can't cost me a preview or a warning,** while I'm here and hoard none myself.
+  claim @writers.spares_the_modest(old @writers)
+  claim identical(self, Wall { ..old self, writers: @writers })
+
   for name in names { @writers.give_way(name, @stone) }
 }
 

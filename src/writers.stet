@@ -240,8 +240,21 @@ pub fn Writers.next_to_give_way(self, is_short_of_memory: Bool) -> List<Author> 
   if hoarders.is_empty() { @longest_away(spared: latest_to_leave) } else { hoarders }
 }
 
+// Whoever was here `before` with at most ten bookings has lost nothing.
+pub spec fn Writers.spares_the_modest(self, before: Writers) -> Bool {
+  every author: Author {
+    if before.by_name.get(author) is some(writer)
+        and writer.left_at is none
+        and writer.bookings.size <= 10 {
+      identical(@by_name.get(author), writer)
+    }
+  }
+}
+
 // A hoarder keeps just their latest few previews. Any other name is dropped, if it's away.
 pub fn Writers.give_way(edit self, author: Author, disk: Stone) {
+  claim @spares_the_modest(old self)
+  claim @dropped_at == old @dropped_at or @dropped_at == disk.steps
   claim if (old @dropped_at else 0) <= disk.steps { @follows(old self, disk.tape, changed: none) }
 
   writer = @by_name.get(author) else return
@@ -253,10 +266,29 @@ pub fn Writers.give_way(edit self, author: Author, disk: Stone) {
   }
 }
 
+// No booking has been made up, and each of these lines is kept or known to be forgotten.
+spec fn Writer.stands_in_for(self, before: Writer, lines: [Line]) -> Bool {
+  (before.forgotten_at is not some(earlier) or (@forgotten_at is some(step) and earlier <= step))
+    and every line: Line {
+      if @bookings.get(line) is some(kept) {
+        before.bookings.get(line) == kept
+      } else if lines.has(line) and before.bookings.get(line) is some(lost) {
+        @forgotten_at is some(step) and lost.made_at <= step
+      } else {
+        true
+      }
+    }
+}
+
 // The bookings go in a new Map, since the old one would hold on to its room.
 fn Writer.with_few_bookings(self) -> Writer {
+  claim result.left_at == @left_at and result.stands_in_for(self, @bookings.keys())
+
   var kept = Writer { ..self, bookings: Map() }
-  for index, line in @bookings.keys() {
+  lines = @bookings.keys()
+  for index, line in lines {
+    invariant kept.left_at == @left_at and kept.stands_in_for(self, lines[..index])
+
     if index < @bookings.size - few_bookings {
       kept.forgotten_at = max(kept.forgotten_at else 0, @bookings[line].made_at)
     } else {
