@@ -211,7 +211,8 @@ pub fn Writers.release_absent(edit self, disk: Stone) {
 fn Writers.lowest(self, count: Int, rank: fn(Writer) -> Int?) -> List<Author> {
   var found = List<(Int, Author)>()
   @by_name.each((name, writer) => {
-    entry = (rank(writer) else return, name)
+    ranked = rank(writer) else return
+    entry = (ranked, name)
     position = found.partition_point(other => other < entry)
     if position < count {
       found.insert(position, entry)
