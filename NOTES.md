@@ -1,7 +1,9 @@
 # Notes
 
 ## Open questions
-None.
+- Must a line be carved by its second `write` if its writer disconnects in between? It is, unless so many
+  other names come and go meanwhile that the warning has to give way: 10,000, or 100 on a wall that's short
+  of memory. With limited memory, no wall could keep every such warning.
 
 ## Rules that must always hold
 1. My letters keep their order. None is changed, dropped or mixed with another line's, and they leave
@@ -12,13 +14,15 @@ None.
 5. The words of my line's latest preview are exactly the words that it makes, unless someone else
    adds text first. A word is made by the line that gave it its newest letter.
 6. Looking, spinning and previewing change nothing for anyone else. The exceptions are the limits below,
-   which players share. Even there, previews never use up the pace or the memory that a write needs.
+   which players share. Even there, no amount of previews or held-back lines from others can keep me from
+   joining, or from having my line carved by its second `write`, if that's in time.
 7. Once my line has been held back, other people's lines can't hold it back again, unless I ask to
    preview it again.
 8. With `--data`, no restart or crash takes back a line, word, step or preview that any player was
    shown, or repeats a line or word. A line whose `write` got no reply is there whole or not at all.
-9. With `--data`, a restart changes no answer, apart from what a new `--rest` does from then on. Play goes
-   on as if everyone had just reconnected, and all of these rules hold across it.
+9. With `--data`, a restart changes no answer, apart from what a new `--rest` does from then on, and which
+   previews give way to the limits. Play goes on as if everyone had just reconnected, and all of these rules
+   hold across it.
 10. Once my line has left the rim, `mine` lists exactly the words that it made, while the wall keeps the
     line and those words.
 11. No tick moves a resting stone, however long the wall is left.
@@ -61,12 +65,16 @@ None.
   anyone else added text, then until someone does, `write` answers any line that isn't kept with a
   fresh preview, and a second `write` carves it.
 - The wall keeps 10,000 names, counting those who are here and those who have left previews behind
-  since anyone else added text. Past that, a name with previews is dropped as it leaves. Until someone
-  else adds text, any name that then joins and isn't known is treated as one whose preview was pushed
-  out.
+  since anyone else added text. Past that, a name with previews is dropped as it leaves, unless it has a
+  warning. If over 10,000 are then away, the next `write` drops those who have been away the longest.
+- Once a name has been dropped, and until someone else adds text, any name that joins and isn't known is
+  treated as one whose preview was pushed out.
 - One address may write 300 lines at once, and then one a second. It may preview as many again. Players
   at one address share that pace, so one who floods can use up the others' writes, or their previews.
-- When the wall fills 70% of the memory, `preview` is refused. At 75%, a command that would add to it
-  ends its connection, and the stone stands still at the next word. The poem can still be read.
+- A wall that's short of room forgets previews, 25 names at a time, until it fills no more than half of
+  the memory or no more may go. They count as pushed out. A restart may bring some of them back.
+- When the wall fills 70% of the memory, `preview` is refused. If it fills 75% even after previews have
+  given way, a command that would add to it ends its connection, and the stone stands still at the next
+  word. The poem can still be read.
 - The poem keeps its latest 10,000 stanzas, which keep their numbers.
 - A watcher who falls 20,000 lines and words behind is told how many they missed.
