@@ -292,6 +292,9 @@ pub fn Wall.write(edit self, edit tx: Tx, verse: Verse) -> Outcome {
       and fresh.booking.is_warning
   }
 
+  // All that's claimed of a preview holds of a fresh one too.
+  claim if result is :out_of_date(fresh) | :maybe_forgotten(fresh) { Wall.preview returned fresh }
+
   spec kept = (old @writers).booking(verse)
   spec lost_its_place = kept is some(booked)
     and booked.is_warning
