@@ -95,6 +95,28 @@ test "the server won't start with a tick of no time, or with no word to find" wi
   })
 }
 
+test "the server says why if its word list is missing, or its address is in use" with scenarios {
+  with_server(() => {
+    (options, reason) = each(
+      ("--listen 127.0.0.1:8091 --words missing.txt", "missing.txt"),
+      ("--listen 127.0.0.1:8090 --words words.txt", "in use"),
+    )
+    outcome = scenarios.run_command(options)
+    expect outcome.exit_code == 1 and outcome.stderr.contains(reason)
+  })
+}
+
+test "a player who hasn't joined is told what's wrong with a command first" with scenarios {
+  with_server(words: sample_words.utf8_lossy(), () => {
+    connect("a")
+    expect ask("a", "mine x") == "no: that needs a whole number\n"
+    expect ask("a", "preview x") == "no: `join NAME` first\n"
+    expect ask("a", "preview") == "no: a line is 1 to 60 characters\n"
+    expect ask("a", "write") == "no: give a line, or `preview` one first\n"
+    expect ask("a", "unwatch") == "ok: not watching\n"
+  })
+}
+
 // ## Writing
 
 test "a line goes in at the hub, and each tick moves it outward" with scenarios {
@@ -106,6 +128,15 @@ test "a line goes in at the hub, and each tick moves it outward" with scenarios 
     wait(1m)
     expect ask("ann", "spokes").starts_with("   1  .......\n   2  h......  ann\n")
     expect ask("ann", "verses") == "  ann: moth\nok: step 7, the lines on the stone, oldest first\n"
+  })
+}
+
+test "a run of spaces counts as one of a line's 60 characters" with scenarios {
+  with_server(words: sample_words.utf8_lossy(), () => {
+    join("ann")
+    expect ask("ann", "WRITE O   Moon,{" ".repeat(70)}RISE!")
+      == "ok: step 15, carved \"o moon, rise!\"\n"
+    expect ask("ann", "mine -3") == "  (1) ann: o moon, rise!\nok: 1 of 1 shown\n"
   })
 }
 
@@ -641,6 +672,19 @@ test "a line that was held back isn't listed until it's carved" with scenarios {
   })
 }
 
+test "whoever takes a name has its earlier lines too, and makes no words with them" with scenarios {
+  with_server(words: sample_words.utf8_lossy(), () => {
+    join("bo")
+    expect_carved_at(42, rain, ask("bo", "write {rain}"))
+    _ = ask("bo", "quit")
+
+    connect("stranger")
+    expect ask("stranger", "join bo") == "ok: welcome, bo\n"
+    expect_carved_at(53, "not by bo", ask("stranger", "write not by bo"))
+    expect ask("stranger", "mine") == "  (1) bo: {rain}\n  (2) bo: not by bo\nok: 2 of 2 shown\n"
+  })
+}
+
 // ## Restarts
 
 fn saving_options(tick: Str = "1m", words: Str = "words.txt") -> List<Text> {
@@ -855,6 +899,23 @@ test "a wall that's damaged, or isn't there, is left alone" with scenarios {
 
     scenarios.write_file("letters/ann.txt", "dear bo")
     expect_refusal("can't read a wall", "--words words.txt --data letters")
+  })
+}
+
+test "a folder with just hidden files and lost+found begins a new wall" with scenarios {
+  scenarios.run(main, autostart: false, files: [("words.txt", sample_words)], () => {
+    scenarios.write_file("wall/.keep", "")
+    scenarios.main_host().edit_disk(disk => { disk.folders["wall/lost+found"] = true })
+    start(saving_options())
+    join("ann")
+    expect_carved_at(41, moon, ask("ann", "write {moon}"))
+
+    kill()
+    start([])
+    connect("reader")
+    expect ask("reader", "lines") == "  (1) ann: {moon}\nok: 1 of 1 shown\n"
+    expect files_on_disk().has("wall/.keep")
+    expect scenarios.main_host().edit_disk(disk => disk.folders.has("wall/lost+found"))
   })
 }
 
@@ -1201,6 +1262,22 @@ test "if the rest is left out, a line is held back once a tick passes its place"
   })
 }
 
+test "if the rest is made longer, a tick passes a preview's place" with scenarios {
+  with_ann_and_bo(resting_options(is_saved: true), () => {
+    _ = ask("ann", "write {moon}")
+    expect_rest_at(45)
+    _ = ask("bo", "preview {rain}")
+    kill_and_start(resting_options(7, is_saved: true))
+    expect_rest_at(46)
+
+    expect ask("bo", "write {rain}")
+      == "  sea      step 101, spoke 5, by bo, ann\n"
+        + "no: the stone has moved on since your preview, and now it would make 1 word"
+        + " if you `write` it next, though 1 must wait for later lines\n"
+    expect_carved_at(86, rain, ask("bo", "write"))
+  })
+}
+
 test "of those who write at once on a resting stone, just one goes straight in" with scenarios {
   with_ann_and_bo(resting_options(tick: "1h"), () => {
     join("cy")
@@ -1379,6 +1456,27 @@ test "a watcher hears of each line and word once, in order, until they stop" wit
     expect ask("cy", "unwatch") == "ok: not watching\n"
     _ = ask("bo", "write hush")
     expect hear("cy") == ""
+  })
+}
+
+test "a watcher hears nothing of a preview, or of a line being held back" with scenarios {
+  with_server(words: sample_words.utf8_lossy(), () => {
+    join("ann")
+    join("bo")
+    connect("reader")
+    _ = ask("ann", "write {moon}")
+    expect ask("reader", "watch") == "ok: watching\n"
+    _ = ask("bo", "preview {rain}")
+    expect ask("reader", "watch") == "ok: watching\n"
+
+    expect_carved_at(73, heron, ask("ann", "write {heron}"))
+    expect is_held_back(ask("bo", "write"))
+    expect_carved_at(125, rain, ask("bo", "write"))
+    expect hear("reader")
+      == "* ann carves \"{heron}\"\n"
+        + "* bo carves \"{rain}\"\n"
+        + "* ash      step 94, spoke 9, by bo, ann\n"
+        + "* the      step 108, spoke 4, by bo, ann\n"
   })
 }
 
