@@ -140,26 +140,61 @@ pub fn Writers.leave(edit self, author: Author, disk: Stone) {
   if writer.bookings.is_empty() and writer.forgotten_at == @dropped_at {
     @by_name.remove(author)  // Joining again would make the same row.
   } else if @by_name.size() > @max_names and not writer.bookings.any((_, it) => it.is_warning) {
-    @by_name.remove(author)
-    @dropped_at = disk.steps
+    @drop_name(author, disk)
   } else {
     @last_departure += 1
     @by_name.put(author, Writer { ..writer, left_at: disk.steps, departure: @last_departure })
   }
 }
 
-fn Writer.unbook(edit self, line: Line) {
+fn Writer.without(self, line: Line) -> Writer {
   claim every other: Line {
-    @bookings.get(other) == if other == line { none } else { (old @bookings).get(other) }
+    result.bookings.get(other) == if other == line { none } else { @bookings.get(other) }
   }
 
-  @bookings.retain((other, _) => other != line)
+  var kept = copy self
+  kept.bookings.retain((other, _) => other != line)
+  kept
 }
 
-fn Writer.forget_oldest(edit self) {
-  line = @bookings.keys()[0]
-  @forgotten_at = max(@forgotten_at else 0, @bookings[line].made_at)
-  @unbook(line)
+// Whether a booking that was made at this step may be one of those that were forgotten.
+spec fn Writer.has_forgotten_up_to(self, step: Size) -> Bool {
+  @forgotten_at is some(latest) and step <= latest
+}
+
+// The line has the booking that it had `before`, or that one is known to be forgotten.
+spec fn Writer.accounts_for(self, before: Writer, line: Line) -> Bool {
+  if @bookings.get(line) is some(kept) { return before.bookings.get(line) == kept }
+  before.bookings.get(line) is not some(lost) or @has_forgotten_up_to(lost.made_at)
+}
+
+// Forgets all but the latest `count` bookings. Those go in a new Map, since the old one would hold
+// on to its room.
+fn Writer.with_latest(self, count: Size) -> Writer {
+  claim result.left_at == @left_at and every line: Line { result.accounts_for(self, line) }
+  claim if @forgotten_at is some(step) { result.has_forgotten_up_to(step) }
+
+  var kept = Writer { ..self, bookings: Map() }, excess = @bookings.size - count
+  for line, booking in @bookings {
+    invariant every other: Line {
+      if _rest.has(other) { not kept.bookings.has(other) } else { kept.accounts_for(self, other) }
+    }
+
+    if excess > 0 {
+      kept.forgotten_at = max(kept.forgotten_at else 0, booking.made_at)
+      excess -= 1
+    } else {
+      kept.bookings[line] = booking
+    }
+  }
+
+  kept
+}
+
+// Forgets all of a name's bookings, and the name too.
+fn Writers.drop_name(edit self, author: Author, disk: Stone) {
+  @by_name.remove(author)
+  @dropped_at = disk.steps
 }
 
 pub fn Writers.book(edit self, verse: Verse, booking: Booking) {
@@ -175,9 +210,14 @@ pub fn Writers.book(edit self, verse: Verse, booking: Booking) {
 
   claim every tape: List<Letter?> { @follows(old self, tape, changed: verse) }
 
-  var writer = copy @by_name.at(verse.author)
-  writer.unbook(verse.line)
-  if writer.bookings.size >= max_bookings { writer.forget_oldest() }
+  before = @by_name.at(verse.author)
+  has_room = before.bookings.size < max_bookings or before.bookings.has(verse.line)
+  var writer = if has_room {
+    before.without(verse.line)
+  } else {
+    before.with_latest(max_bookings - 1)
+  }
+
   writer.bookings[verse.line] = booking
   @by_name.put(verse.author, writer)
 }
@@ -187,9 +227,7 @@ pub fn Writers.unbook(edit self, verse: Verse) {
   claim @booking(verse) is none and @keeps_those_here(old self, changed: verse)
   claim every tape: List<Letter?> { @follows(old self, tape, changed: verse) }
 
-  var writer = copy @by_name.at(verse.author)
-  writer.unbook(verse.line)
-  @by_name.put(verse.author, writer)
+  @by_name.put(verse.author, @by_name.at(verse.author).without(verse.line))
 }
 
 // Nothing is owed to those who left before someone else added text.
@@ -260,44 +298,10 @@ pub fn Writers.give_way(edit self, author: Author, disk: Stone) {
 
   writer = @by_name.get(author) else return
   if writer.bookings.size > few_bookings {
-    @by_name.put(author, writer.with_few_bookings())
+    @by_name.put(author, writer.with_latest(few_bookings))
   } else if writer.left_at is not none {
-    @by_name.remove(author)
-    @dropped_at = disk.steps
+    @drop_name(author, disk)
   }
-}
-
-// No booking has been made up, and each of these lines is kept or known to be forgotten.
-spec fn Writer.stands_in_for(self, before: Writer, lines: [Line]) -> Bool {
-  (before.forgotten_at is not some(earlier) or (@forgotten_at is some(step) and earlier <= step))
-    and every line: Line {
-      if @bookings.get(line) is some(kept) {
-        before.bookings.get(line) == kept
-      } else if lines.has(line) and before.bookings.get(line) is some(lost) {
-        @forgotten_at is some(step) and lost.made_at <= step
-      } else {
-        true
-      }
-    }
-}
-
-// The bookings go in a new Map, since the old one would hold on to its room.
-fn Writer.with_few_bookings(self) -> Writer {
-  claim result.left_at == @left_at and result.stands_in_for(self, @bookings.keys())
-
-  var kept = Writer { ..self, bookings: Map() }
-  lines = @bookings.keys()
-  for index, line in lines {
-    invariant kept.left_at == @left_at and kept.stands_in_for(self, lines[..index])
-
-    if index < @bookings.size - few_bookings {
-      kept.forgotten_at = max(kept.forgotten_at else 0, @bookings[line].made_at)
-    } else {
-      kept.bookings[line] = @bookings[line]
-    }
-  }
-
-  kept
 }
 
 // ## Saving

@@ -104,6 +104,20 @@ test "at a restart, those without previews make room for those who have some" {
   expect writers.booking(Verse { author: previewer, line: "moth" }) is not none
 }
 
+test "a full name forgets just its oldest preview, and none for a line that it has" {
+  var writers = Writers.new()
+  disk = Stone.new()
+  writers.join("ann")
+  writers.book_numbers("ann", 250, disk)
+  writers.book(Verse { author: "ann", line: "0" }, preview.book(disk))
+  expect not writers.may_have_forgotten("ann", disk)
+
+  writers.book(Verse { author: "ann", line: "moth" }, preview.book(disk))
+  expect writers.may_have_forgotten("ann", disk)
+  expect writers.by_name.at("ann").bookings.keys()
+    == List.filled_by(248, i => "{i + 2}") + ["0", "moth"]
+}
+
 // ## Making room
 
 fn Writers.book_numbers(edit self, author: Author, count: Size, disk: Stone) {
