@@ -3,12 +3,12 @@
 //
 // With a journal, a change is committed and saved in one call, during which no other task runs. So
 // whatever a player is shown is already on disk.
-import serving
 import shared_state { Draft, Request, Response, SharedState, Tx }
 import tasks
 import ./journal { Journal }
 import ./verse { Author }
 import ./wall { Wall }
+import ./writers { Crowded, Occasion, Shortage }
 
 // Coming and going has no pace, so it shares a save with the next change, or with this many names.
 const max_unsaved_names = 100
@@ -20,14 +20,7 @@ pub shared port Shared = Keeper { handle, commit }
 pub fn new(take loaded: Wall, take saved_in: Journal?) -> Keeper {
   // A wall that was saved with more memory may be too full even for a change that makes room.
   var state = loaded
-  if is_nearly_full() {
-    while not has_room_for_a_line() {
-      names = state.writers.next_to_give_way(is_short_of_memory: true)
-      if names.is_empty() { break }
-      state.give_way(names)
-    }
-  }
-
+  writers.make_room(edit state, :start)
   Keeper { state: shared_state.new(state, Wall.visit_tables), journal: saved_in }
 }
 
@@ -61,6 +54,7 @@ pub fn read<R: Owned, E>(f: pure fn(Wall) -> R fails E) -> R fails E {
 pub fn change<R: Owned, E>(
   author: Author?,
   is_shown: Bool = true,
+  occasion: Occasion = :other_change,
   f: pure fn(edit Wall, edit Tx) -> R fails E,
 ) -> R fails E {
   claim if succeeds {
@@ -69,25 +63,8 @@ pub fn change<R: Owned, E>(
       and (author is none or changed.first() == author)
   }
 
-  if is_nearly_full() { make_room() }
+  make_room(occasion)
   apply(if author is some(name) { [name] } else { [] }, is_shown, f)
-}
-
-// Previews are refused at 70% of the memory, and a change that adds anything fails at 75%.
-fn is_nearly_full() -> Bool { serving.lasts_past(72, 0) }
-
-// A push can find thousands of words, and needs room for several copies of them.
-fn has_room_for_a_line() -> Bool { not serving.lasts_past(50, 0) }
-
-// Forgets previews until there's room for a line and its writer's name, or no more may go. A
-// restart may bring some back, which does no harm.
-pub fn make_room() {
-  loop {
-    is_short_of_memory = not has_room_for_a_line()
-    names = read(wall => wall.writers.next_to_give_way(is_short_of_memory))
-    if names.is_empty() { return }
-    apply(names, is_shown: false, (wall, _) => wall.give_way(names))
-  }
 }
 
 fn apply<R: Owned, E>(
@@ -117,4 +94,22 @@ fn free_removed_rows() {
     (_, _) => some(()),
     (_, _) => { fail Abandoned {} },
   ) catch _ {}
+}
+
+// Makes room by changes of its own. A restart may bring some previews back, which does no harm.
+fn make_room(occasion: Occasion) {
+  var shared_wall = SharedWall {}
+  writers.make_room(edit shared_wall, occasion)
+}
+
+type SharedWall {}
+
+SharedWall is Crowded {
+  fn next_to_give_way(self, shortage: Shortage) -> List<Author> {
+    read(wall => wall.next_to_give_way(shortage))
+  }
+
+  fn give_way(edit self, names: [Author]) {
+    apply(names, is_shown: false, (wall, _) => wall.give_way(names))
+  }
 }

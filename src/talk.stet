@@ -1,7 +1,6 @@
 // Handles one connection: it reads each line, runs its command, and sends the reply.
 import net
 import tasks
-import server/config
 import server/listener
 import server/rate
 import ./archive { Archive }
@@ -14,6 +13,7 @@ import ./stone { Spoke, spoke_count }
 import ./verse { Author, Line, Verse }
 import ./view
 import ./wall { Preview, Push, Wall }
+import ./writers
 
 const max_line_size = 1024
 const max_news_per_send = 100
@@ -200,9 +200,7 @@ fn Session.preview(edit self, line: Line) -> Text {
   claim before keeper.change(author, is_shown) { is_shown and author == (old @writer)?.name }
 
   verse = @sign(line, preview_pace)
-
-  // A preview that's asked for never makes another give way.
-  if not config.has_memory_for_growth() { fail Refusal.no_room }
+  if not writers.has_room_for_a_preview() { fail Refusal.no_room }
   shown = keeper.change(verse.author, (wall, _) => wall.preview(verse))
   @last_previewed = line
   ok(summary(shown), shown.words.map(view.word))
@@ -213,13 +211,14 @@ fn Session.write(edit self, line: Line) -> Text {
     verse.line == line and verse.author == (old @writer)?.name
   }
 
+  // Everyone who may give way for this line has done so.
+  claim before Wall.write(_) { last writers.Writers.next_to_give_way returned [] }
+
   claim keeper.change.calls.size <= 1
-  claim before keeper.change(_) { keeper.make_room returned _ }
   claim before keeper.change(author, is_shown) { is_shown and author == (old @writer)?.name }
 
   verse = @sign(line, write_pace)
-  keeper.make_room()
-  (outcome, step) = keeper.change(verse.author, (wall, tx) => {
+  (outcome, step) = keeper.change(verse.author, occasion: :write, (wall, tx) => {
     claim Wall.write.calls.size == 1
 
     (wall.write(edit tx, verse), wall.stone.steps)

@@ -10,7 +10,7 @@ import ./poem { Poem }
 import ./preview { Booking, Forecast }
 import ./stone { Letter, Rest, Stone }
 import ./verse { Author, Verse }
-import ./writers { Writers }
+import ./writers { Crowded, Shortage, Writers }
 
 pub const news_added = tasks.Notify.new()
 
@@ -140,13 +140,18 @@ pub fn Wall.leave(edit self, author: Author) {
   @writers.leave(author, @stone)
 }
 
-// Forgets some of these names' previews, to make room.
-pub fn Wall.give_way(edit self, names: [Author]) {
-  // **Others' hoards can't cost me a preview or a warning,** while I'm here and hoard none myself.
-  claim @writers.spares_the_modest(old @writers)
-  claim identical(self, Wall { ..old self, writers: @writers })
+pub Wall is Crowded {
+  fn next_to_give_way(self, shortage: Shortage) -> List<Author> {
+    @writers.next_to_give_way(shortage)
+  }
 
-  for name in names { @writers.give_way(name, @stone) }
+  fn give_way(edit self, names: [Author]) {
+    // **Others' hoards can't cost me a preview or a warning,** while I'm here and hoard none.
+    claim @writers.spares_the_modest(old @writers)
+    claim identical(self, Wall { ..old self, writers: @writers })
+
+    for name in names { @writers.give_way(name, @stone) }
+  }
 }
 
 fn gather(edit gathered: Poem, edit told: News, words: [Word]) {

@@ -1,22 +1,15 @@
 // Who is here, and what each name has previewed. A preview belongs to the author and not to their
 // connection, so it's still there if they come back.
+part room
+
 import bytes { Bytes }
+import serving
 import shared_state { Table, Visitor }
+import server/config
 import ./preview { Booking }
 import ./refusal { Refusal }
 import ./stone { Letter, Stone, has_rival }
 import ./verse { Author, Line, Verse }
-
-const max_bookings = 250  // for each name
-
-// A wall that's short of room still keeps this many bookings for each name that's here, and for
-// each of the latest names to leave.
-const few_bookings = 10
-const latest_to_leave = 100
-
-// Names give way together, or the little that each keeps would be spread over the pages that were
-// freed, and hold on to them.
-const batch_size = 25
 
 pub type Writer {
   bookings: Map<Line, Booking> = Map(),  // for the lines that were previewed, oldest first
@@ -27,16 +20,14 @@ pub type Writer {
 
 pub Writer is Bytes
 
-// Past `max_names`, a name is dropped as it leaves, even if it has previews. If it has a warning,
-// the name that has been away the longest gives way instead.
 pub type Writers {
   by_name: Table<Author, Writer> = Table(),
-  pub readonly dropped_at: Size? = none,  // when that last happened
+  pub readonly dropped_at: Size? = none,  // when a name was last dropped to make room
   max_names: Size,
   last_departure: Size = 0,
 }
 
-pub fn Writers.new(max_names: Size = 10_000) -> Writers { Writers { max_names } }
+pub fn Writers.new(max_names: Size = name_limit) -> Writers { Writers { max_names } }
 
 pub fn Writers.visit_tables(edit self, edit visitor: Visitor) { @by_name.visit(edit visitor) }
 
@@ -139,7 +130,7 @@ pub fn Writers.leave(edit self, author: Author, disk: Stone) {
   writer = @by_name.get(author) else return  // A cleanup may run twice.
   if writer.bookings.is_empty() and writer.forgotten_at == @dropped_at {
     @by_name.remove(author)  // Joining again would make the same row.
-  } else if @by_name.size() > @max_names and not writer.bookings.any((_, it) => it.is_warning) {
+  } else if @has_no_room_to_keep(writer) {
     @drop_name(author, disk)
   } else {
     @last_departure += 1
@@ -157,46 +148,6 @@ fn Writer.without(self, line: Line) -> Writer {
   kept
 }
 
-// Whether a booking that was made at this step may be one of those that were forgotten.
-spec fn Writer.has_forgotten_up_to(self, step: Size) -> Bool {
-  @forgotten_at is some(latest) and step <= latest
-}
-
-// The line has the booking that it had `before`, or that one is known to be forgotten.
-spec fn Writer.accounts_for(self, before: Writer, line: Line) -> Bool {
-  if @bookings.get(line) is some(kept) { return before.bookings.get(line) == kept }
-  before.bookings.get(line) is not some(lost) or @has_forgotten_up_to(lost.made_at)
-}
-
-// Forgets all but the latest `count` bookings. Those go in a new Map, since the old one would hold
-// on to its room.
-fn Writer.with_latest(self, count: Size) -> Writer {
-  claim result.left_at == @left_at and every line: Line { result.accounts_for(self, line) }
-  claim if @forgotten_at is some(step) { result.has_forgotten_up_to(step) }
-
-  var kept = Writer { ..self, bookings: Map() }, excess = @bookings.size - count
-  for line, booking in @bookings {
-    invariant every other: Line {
-      if _rest.has(other) { not kept.bookings.has(other) } else { kept.accounts_for(self, other) }
-    }
-
-    if excess > 0 {
-      kept.forgotten_at = max(kept.forgotten_at else 0, booking.made_at)
-      excess -= 1
-    } else {
-      kept.bookings[line] = booking
-    }
-  }
-
-  kept
-}
-
-// Forgets all of a name's bookings, and the name too.
-fn Writers.drop_name(edit self, author: Author, disk: Stone) {
-  @by_name.remove(author)
-  @dropped_at = disk.steps
-}
-
 pub fn Writers.book(edit self, verse: Verse, booking: Booking) {
   require @is_here(verse.author)
   claim @booking(verse) == booking and @spares_others(old self, verse.author)
@@ -210,14 +161,7 @@ pub fn Writers.book(edit self, verse: Verse, booking: Booking) {
 
   claim every tape: List<Letter?> { @follows(old self, tape, changed: verse) }
 
-  before = @by_name.at(verse.author)
-  has_room = before.bookings.size < max_bookings or before.bookings.has(verse.line)
-  var writer = if has_room {
-    before.without(verse.line)
-  } else {
-    before.with_latest(max_bookings - 1)
-  }
-
+  var writer = @by_name.at(verse.author).with_room_for(verse.line)
   writer.bookings[verse.line] = booking
   @by_name.put(verse.author, writer)
 }
@@ -239,68 +183,6 @@ pub fn Writers.release_absent(edit self, disk: Stone) {
     if @by_name.at(author).left_at is some(step) and disk.has_rival_since(author, step) {
       @by_name.remove(author)
     }
-  }
-}
-
-// ## Making room
-
-// Up to `count` of the names that have a rank, lowest first. Memory is short, so this lists no
-// more.
-fn Writers.lowest(self, count: Int, rank: fn(Writer) -> Int?) -> List<Author> {
-  var found = List<(Int, Author)>()
-  @by_name.each((name, writer) => {
-    ranked = rank(writer) else return
-    entry = (ranked, name)
-    position = found.partition_point(other => other < entry)
-    if position < count {
-      found.insert(position, entry)
-      found.truncate(count)
-    }
-  })
-
-  found.map(entry => entry.1)
-}
-
-// The next few of those who have been away the longest, leaving out the `spared` who left last.
-fn Writers.longest_away(self, spared: Size) -> List<Author> {
-  if @by_name.size() <= spared { return [] }
-  away = @by_name.count((_, writer) => writer.left_at is not none)
-  @lowest(min(away - spared, batch_size), writer => writer.left_at.map(_ => writer.departure))
-}
-
-// The next few to give way. If memory is short, the largest hoards go first.
-pub fn Writers.next_to_give_way(self, is_short_of_memory: Bool) -> List<Author> {
-  if not is_short_of_memory { return @longest_away(spared: @max_names) }
-
-  hoarders = @lowest(batch_size, writer => {
-    if writer.bookings.size > few_bookings { -writer.bookings.size } else { none }
-  })
-
-  if hoarders.is_empty() { @longest_away(spared: latest_to_leave) } else { hoarders }
-}
-
-// Whoever was here `before` with at most ten bookings has lost nothing.
-pub spec fn Writers.spares_the_modest(self, before: Writers) -> Bool {
-  every author: Author {
-    if before.by_name.get(author) is some(writer)
-        and writer.left_at is none
-        and writer.bookings.size <= 10 {
-      identical(@by_name.get(author), writer)
-    }
-  }
-}
-
-// A hoarder keeps just their latest few previews. Any other name is dropped, if it's away.
-pub fn Writers.give_way(edit self, author: Author, disk: Stone) {
-  claim @spares_the_modest(old self)
-  claim @dropped_at == old @dropped_at or @dropped_at == disk.steps
-  claim if (old @dropped_at else 0) <= disk.steps { @follows(old self, disk.tape, changed: none) }
-
-  writer = @by_name.get(author) else return
-  if writer.bookings.size > few_bookings {
-    @by_name.put(author, writer.with_latest(few_bookings))
-  } else if writer.left_at is not none {
-    @drop_name(author, disk)
   }
 }
 

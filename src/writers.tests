@@ -7,26 +7,6 @@ fn Writers.drop_in(edit self, author: Author, disk: Stone) {
   @leave(author, disk)
 }
 
-test "past 10,000 names, one that leaves is dropped, and is warned if it comes back" {
-  var writers = Writers.new(), disk = Stone.new()
-  writers.join("ann")
-  for number in 2..=10_000 { writers.drop_in("guest{number}", disk) }
-  expect writers.booking(Verse { author: "guest10000", line: "moth" }) is not none
-  expect not writers.may_have_forgotten("bo", disk)
-
-  writers.drop_in("bo", disk)
-  expect writers.by_name.size() == 10_000
-  writers.join("bo")
-  expect writers.booking(Verse { author: "bo", line: "moth" }) is none
-  expect writers.may_have_forgotten("bo", disk)
-  expect not writers.may_have_forgotten("ann", disk)
-
-  disk.feed(Letter { glyph: 'a', author: "bo" })
-  expect writers.may_have_forgotten("bo", disk)
-  disk.feed(Letter { glyph: 'a', author: "ann" })
-  expect not writers.may_have_forgotten("bo", disk)
-}
-
 test "a name that has left is kept until someone else adds text" {
   var writers = Writers.new(), disk = Stone.new()
   writers.join("ann")
@@ -102,93 +82,4 @@ test "at a restart, those without previews make room for those who have some" {
   writers.leave_all(disk)
   expect writers.names() == [previewer] and not writers.is_here(previewer)
   expect writers.booking(Verse { author: previewer, line: "moth" }) is not none
-}
-
-test "a full name forgets just its oldest preview, and none for a line that it has" {
-  var writers = Writers.new()
-  disk = Stone.new()
-  writers.join("ann")
-  writers.book_numbers("ann", 250, disk)
-  writers.book(Verse { author: "ann", line: "0" }, preview.book(disk))
-  expect not writers.may_have_forgotten("ann", disk)
-
-  writers.book(Verse { author: "ann", line: "moth" }, preview.book(disk))
-  expect writers.may_have_forgotten("ann", disk)
-  expect writers.by_name.at("ann").bookings.keys()
-    == List.filled_by(248, i => "{i + 2}") + ["0", "moth"]
-}
-
-// ## Making room
-
-fn Writers.book_numbers(edit self, author: Author, count: Size, disk: Stone) {
-  for number in 0..count {
-    @book(Verse { author, line: "{number}" }, preview.book(disk))
-  }
-}
-
-// Goes on until nobody else may give way. Returns those who did, in order.
-fn Writers.make_room(edit self, disk: Stone, is_short_of_memory: Bool = true) -> List<Author> {
-  var all = List<Author>()
-  loop {
-    names = @next_to_give_way(is_short_of_memory)
-    if names.is_empty() { return all }
-    for name in names { @give_way(name, disk) }
-    all += names
-  }
-}
-
-test "the largest hoards give way first, and then the names that left longest ago" {
-  var writers = Writers.new()
-  disk = Stone.new()
-  for (name, count) in [("ann", 10), ("bo", 11), ("cy", 250), ("di", 12)] {
-    writers.join(name)
-    writers.book_numbers(name, count, disk)
-  }
-
-  writers.leave("di", disk)
-  for number in reverse 0..102 { writers.drop_in("guest{number}", disk) }
-  expect writers.make_room(disk) == ["cy", "di", "bo", "di", "guest101", "guest100"]
-}
-
-type Hoard = Size where it <= 30
-
-test "once all have given way, little is left, and no preview is lost unnoticed" (
-  hoards: [(Hoard, Bool); 4],
-) {
-  var writers = Writers.new()
-  disk = Stone.new()
-  for number, (count, stays) in hoards {
-    writers.join("n{number}")
-    writers.book_numbers("n{number}", count, disk)
-    if not stays { writers.leave("n{number}", disk) }
-  }
-
-  _ = writers.make_room(disk)
-  for number, (count, stays) in hoards {
-    author: Author = "n{number}"
-    expect writers.is_here(author) == stays
-    expect writers.may_have_forgotten(author, disk) == (count > 10)
-    for line in 0..count {
-      is_kept = writers.booking(Verse { author, line: "{line}" }) is not none
-      expect is_kept == (line >= count - 10)
-    }
-  }
-}
-
-test "past the limit on names, one with a warning takes the place of the longest away" {
-  var writers = Writers.new(max_names: 2)
-  disk = Stone.new()
-  for name in ["cy", "bo"] { writers.drop_in(name, disk) }
-  writers.join("ann")
-  writers.book(Verse { author: "ann", line: "moth" }, preview.book(disk, is_warning: true))
-  expect writers.make_room(disk, is_short_of_memory: false).is_empty()
-
-  if each("quit", "restart") == "quit" {
-    writers.leave("ann", disk)
-  } else {
-    writers.leave_all(disk)
-  }
-
-  expect writers.make_room(disk, is_short_of_memory: false) == ["cy"]
-  expect writers.names().sorted() == ["ann", "bo"] and writers.may_have_forgotten("cy", disk)
 }
