@@ -6,14 +6,32 @@ import server/scenarios { checkpoint, close, send_sigterm, wait, write_bytes, wr
 import server/scenarios { kill, power_loss, start }
 import ./command
 
-// The ticks are a minute apart, so the text only creeps when a test waits for it.
-fn with_server(words: Str = "ox\nfox\n", scenario: fn()) {
-  scenarios.run(
-    main,
-    settings: ["--listen", "127.0.0.1:8090", "--words", "words.txt", "--tick", "1m"],
-    files: [("words.txt", words)],
-    scenario,
-  )
+const ox_and_fox = "ox\nfox\n"
+const sample_words: [u8] = embed "../words.txt"
+
+// Unless it's told otherwise, the text only creeps when a test waits for it, and never rests.
+fn flags(
+  tick: Str = "1m",
+  rest: Int? = none,
+  is_saved: Bool = false,
+  words_file: Str = "words.txt",
+) -> List<Text> {
+  var all: List<Text> = ["--listen", "127.0.0.1:8090", "--words", words_file, "--tick", tick]
+  if is_saved { all += ["--data", "wall"] }
+  if rest is some(count) { all += ["--rest", "{count}"] }
+  all
+}
+
+// The machine has just the list in words.txt, and the scene starts the server itself.
+fn with_machine(words: [u8], scene: fn()) {
+  scenarios.run(main, autostart: false, files: [("words.txt", words)], scene)
+}
+
+fn with_server(words: [u8], options: [Text] = flags(), scene: fn()) {
+  with_machine(words, () => {
+    start(options)
+    scene()
+  })
 }
 
 fn is_whole_reply(text: Str) -> Bool {
@@ -21,29 +39,32 @@ fn is_whole_reply(text: Str) -> Bool {
   text.ends_with("\n") and (last.starts_with("ok: ") or last.starts_with("no: "))
 }
 
-// Sends one command on the named connection, and returns its reply.
-fn ask(connection: Str, line: Str) -> Text {
-  reply = write_bytes_until(
-    connection,
-    "{line}\n",
-    5s,
-    reply => is_whole_reply(reply.bytes().utf8_lossy()),
-  )
+fn send_and_read(connection: Str, text: Str) -> Text {
+  reply = write_bytes_until(connection, text, 5s, it => is_whole_reply(it.bytes().utf8_lossy()))
   reply.bytes().utf8_lossy()
 }
 
-// A blank line gets no reply, so this reads just the greeting.
-fn connect(connection: Str) { expect ask(connection, "").contains("Spiral Inscription") }
+// Sends one command on the named connection, and returns its reply.
+fn ask(connection: Str, line: Str) -> Text { send_and_read(connection, "{line}\n") }
+
+fn connect(connection: Str) {
+  expect send_and_read(connection, "").contains("Spiral Inscription")
+}
 
 fn join(name: Str) {
   connect(name)
   expect ask(name, "join {name}") == "ok: welcome, {name}\n"
 }
 
+fn join_ann_and_bo() {
+  join("ann")
+  join("bo")
+}
+
 // ## Connections
 
 test "a name belongs to one connection until it leaves" with scenarios {
-  with_server(() => {
+  with_server(ox_and_fox, () => {
     join("ann")
     expect ask("ann", "join bo") == "no: you have already joined\n"
 
@@ -56,7 +77,7 @@ test "a name belongs to one connection until it leaves" with scenarios {
 }
 
 test "of those who ask for a name at once, one gets it" with scenarios {
-  with_server(() => {
+  with_server(ox_and_fox, () => {
     for i in 0..3 { connect("client-{i}") }
     replies = simulate(only: [], () => tasks.map_index(3, i => ask("client-{i}", "join ann")))
     expect replies.count(reply => reply == "ok: welcome, ann\n") == 1
@@ -64,8 +85,9 @@ test "of those who ask for a name at once, one gets it" with scenarios {
 }
 
 test "a mistake leaves the connection open, and quit closes it" with scenarios {
-  with_server(() => {
+  with_server(ox_and_fox, () => {
     connect("a")
+    expect ask("a", "") == ""
     expect ask("a", "dance") == "no: that isn't a command, so try `help`\n"
     expect ask("a", "x".repeat(5000)) == "no: that is far too long to be a command\n"
     expect ask("a", "help\r").contains("  join NAME")
@@ -77,7 +99,7 @@ test "a mistake leaves the connection open, and quit closes it" with scenarios {
 }
 
 test "a shutdown says goodbye, and doesn't wait for an idle player" with scenarios {
-  with_server(() => {
+  with_server(ox_and_fox, () => {
     join("ann")
     since = checkpoint()
     send_sigterm()
@@ -88,15 +110,16 @@ test "a shutdown says goodbye, and doesn't wait for an idle player" with scenari
 }
 
 test "the server won't start with a tick of no time, or with no word to find" with scenarios {
-  scenarios.run(main, autostart: false, files: [("good", "ox\n"), ("bad", "a\nlanterns\n")], () => {
-    (options, reason) = each(("good --tick 0s", "more than 0s"), ("bad", "no word of 2 to 7"))
-    outcome = scenarios.run_command("--listen 127.0.0.1:8090 --words {options}")
+  (words, options, reason) =
+    each(("ox\n", "--tick 0s", "more than 0s"), ("a\nlanterns\n", "", "no word of 2 to 7"))
+  with_machine(words, () => {
+    outcome = scenarios.run_command("--listen 127.0.0.1:8090 --words words.txt {options}")
     expect outcome.exit_code == 2 and outcome.stderr.contains(reason)
   })
 }
 
 test "the server says why if its word list is missing, or its address is in use" with scenarios {
-  with_server(() => {
+  with_server(ox_and_fox, () => {
     (options, reason) = each(
       ("--listen 127.0.0.1:8091 --words missing.txt", "missing.txt"),
       ("--listen 127.0.0.1:8090 --words words.txt", "in use"),
@@ -107,7 +130,7 @@ test "the server says why if its word list is missing, or its address is in use"
 }
 
 test "a player who hasn't joined is told what's wrong with a command first" with scenarios {
-  with_server(words: sample_words.utf8_lossy(), () => {
+  with_server(sample_words, () => {
     connect("a")
     expect ask("a", "mine x") == "no: that needs a whole number\n"
     expect ask("a", "preview x") == "no: `join NAME` first\n"
@@ -120,7 +143,7 @@ test "a player who hasn't joined is told what's wrong with a command first" with
 // ## Writing
 
 test "a line goes in at the hub, and each tick moves it outward" with scenarios {
-  with_server(() => {
+  with_server(ox_and_fox, () => {
     join("ann")
     expect ask("ann", "write Moth") == "ok: step 6, carved \"moth\"\n"
     expect ask("ann", "spokes").starts_with("   1  h......  ann\n   2  t......  ann\n")
@@ -132,7 +155,7 @@ test "a line goes in at the hub, and each tick moves it outward" with scenarios 
 }
 
 test "a run of spaces counts as one of a line's 60 characters" with scenarios {
-  with_server(words: sample_words.utf8_lossy(), () => {
+  with_server(sample_words, () => {
     join("ann")
     expect ask("ann", "WRITE O   Moon,{" ".repeat(70)}RISE!")
       == "ok: step 15, carved \"o moon, rise!\"\n"
@@ -141,7 +164,7 @@ test "a run of spaces counts as one of a line's 60 characters" with scenarios {
 }
 
 test "anyone may read, but a writer needs a name" with scenarios {
-  with_server(() => {
+  with_server(ox_and_fox, () => {
     connect("a")
     expect ask("a", "write moth") == "no: `join NAME` first\n"
     expect ask("a", "verses") == "ok: step 0, the lines on the stone, oldest first\n"
@@ -149,7 +172,7 @@ test "anyone may read, but a writer needs a name" with scenarios {
 }
 
 test "lines that are written at once aren't mixed" with scenarios {
-  with_server(() => {
+  with_server(ox_and_fox, () => {
     names = ["ann", "bo", "cy"]
     for name in names { join(name) }
     _ = simulate(only: [], () => tasks.map(names, name => ask(name, "write {name} was here")))
@@ -163,9 +186,8 @@ test "lines that are written at once aren't mixed" with scenarios {
 
 // The last o goes in 12 steps after the x, which is one turn at the first spoke.
 test "a push harvests a word that two authors share" with scenarios {
-  with_server(() => {
-    join("ann")
-    join("bo")
+  with_server(ox_and_fox, () => {
+    join_ann_and_bo()
     _ = ask("ann", "write box")
     expect ask("bo", "write hello echo")
       == "  ox       step 17, spoke 1, by bo, ann\nok: step 17, carved \"hello echo\"\n"
@@ -173,7 +195,7 @@ test "a push harvests a word that two authors share" with scenarios {
 }
 
 test "an author can't make a word alone, even by coming back" with scenarios {
-  with_server(() => {
+  with_server(ox_and_fox, () => {
     join("ann")
     _ = ask("ann", "write box")
     close("ann")
@@ -186,9 +208,8 @@ test "an author can't make a word alone, even by coming back" with scenarios {
 }
 
 test "the poem gathers words from pushes and from ticks, once each" with scenarios {
-  with_server(() => {
-    join("ann")
-    join("bo")
+  with_server(ox_and_fox, () => {
+    join_ann_and_bo()
     expect ask("ann", "poem") == "ok: the poem has 0 words in 0 stanzas\n"
     expect ask("ann", "poem 1") == "no: the poem has no such stanza\n"
 
@@ -208,7 +229,7 @@ test "the poem gathers words from pushes and from ticks, once each" with scenari
 // ## Looking
 
 test "a spin turns only that player's view" with scenarios {
-  with_server(() => {
+  with_server(ox_and_fox, () => {
     join("ann")
     connect("bo")
     _ = ask("ann", "write the moon is a slow wheel")
@@ -227,8 +248,7 @@ test "a spin turns only that player's view" with scenarios {
 
 // bo's line is booked for 12 steps after the x, so its two o's are 13 and 14 from it.
 fn preview_an_ox() {
-  join("ann")
-  join("bo")
+  join_ann_and_bo()
   _ = ask("ann", "write box")
   expect ask("bo", "preview oo")
     == "  ox       step 19, spoke 2, by bo, ann\n  ox       step 21, spoke 3, by bo, ann\n"
@@ -236,7 +256,7 @@ fn preview_an_ox() {
 }
 
 test "a preview comes true, however many of its ticks the writer takes" with scenarios {
-  with_server(() => {
+  with_server(ox_and_fox, () => {
     preview_an_ox()
     wait(1m * each(0, 1, 12))
     expect ask("bo", each("write", "write OO"))
@@ -251,7 +271,7 @@ test "a preview comes true, however many of its ticks the writer takes" with sce
 }
 
 test "previews change nothing, and the writer may go back to an earlier one" with scenarios {
-  with_server(() => {
+  with_server(ox_and_fox, () => {
     preview_an_ox()
     before = ask("ann", "look")
     wait(1s)
@@ -267,7 +287,7 @@ test "previews change nothing, and the writer may go back to an earlier one" wit
 }
 
 test "a line whose preview is out of date gets a new one, and isn't carved" with scenarios {
-  with_server(() => {
+  with_server(ox_and_fox, () => {
     preview_an_ox()
     match each("too late", "ann", "bo") {
       "too late" => wait(13m)
@@ -285,7 +305,7 @@ test "a line whose preview is out of date gets a new one, and isn't carved" with
 }
 
 test "a bare write doesn't carve an old draft when the new one was refused" with scenarios {
-  with_server(() => {
+  with_server(ox_and_fox, () => {
     join("ann")
     _ = ask("ann", "preview a first draft")
     expect ask("ann", "preview it’s better now").starts_with("no: the stone takes only")
@@ -302,7 +322,7 @@ fn flood(connection: Str, line: Str, count: Int) -> Text {
 }
 
 test "a bare write never means an earlier line than the last one that was offered" with scenarios {
-  with_server(() => {
+  with_server(ox_and_fox, () => {
     preview_an_ox()
     verb = each("preview", "write")
     line = each("a".repeat(61), "a".repeat(5000), "zoë", "too fast")
@@ -315,7 +335,7 @@ test "a bare write never means an earlier line than the last one that was offere
 }
 
 test "a mistake that offers no other line leaves a bare write its meaning" with scenarios {
-  with_server(() => {
+  with_server(ox_and_fox, () => {
     preview_an_ox()
     mistake = each("wirte", "poem 9", "spin x", "join cy", "write")
     if mistake == "write" { _ = flood("ann", "write a", 301) }
@@ -337,7 +357,7 @@ fn reconnect(name: Str) {
 }
 
 test "a preview comes true after its writer reconnects" with scenarios {
-  with_server(() => {
+  with_server(ox_and_fox, () => {
     preview_an_ox()
     reconnect("bo")
     wait(1m * each(0, 12))
@@ -347,7 +367,7 @@ test "a preview comes true after its writer reconnects" with scenarios {
 }
 
 test "a writer who comes back too late gets a fresh preview" with scenarios {
-  with_server(() => {
+  with_server(ox_and_fox, () => {
     preview_an_ox()
     close("bo")
     wait(each(13m, 400m))
@@ -357,7 +377,7 @@ test "a writer who comes back too late gets a fresh preview" with scenarios {
 }
 
 test "a preview keeps a place only for its own line and its own author, once" with scenarios {
-  with_server(() => {
+  with_server(ox_and_fox, () => {
     preview_an_ox()
     match each("author", "line", "twice") {
       "author" => {
@@ -375,7 +395,7 @@ test "a preview keeps a place only for its own line and its own author, once" wi
 }
 
 test "of those who preview together and then write at once, one gets the place" with scenarios {
-  with_server(() => {
+  with_server(ox_and_fox, () => {
     names = ["ann", "bo", "cy"]
     for name in names {
       join(name)
@@ -390,7 +410,7 @@ test "of those who preview together and then write at once, one gets the place" 
 
 test "others who preview, spin and come and go at the same time can't spoil a preview"
     with scenarios {
-  with_server(() => {
+  with_server(ox_and_fox, () => {
     preview_an_ox()
     connect("cy")
     scripts = [
@@ -409,7 +429,6 @@ test "others who preview, spin and come and go at the same time can't spoil a pr
 
 // ## Lines that were held back
 
-const sample_words: [u8] = embed "../words.txt"
 const rain = "and the rain read it aloud to the stones"
 const overtaken = ", but someone else wrote first"
 
@@ -423,19 +442,11 @@ fn held_back_with(word_count: Int) -> Text {
 
 // Ends at step 73, where ann has spoiled bo's preview of `rain` and his line has been held back.
 fn hold_rain_back() {
-  join("ann")
-  join("bo")
+  join_ann_and_bo()
   _ = ask("ann", "write the moon is a slow wheel over the water")
   _ = ask("bo", "preview {rain}")
   expect ask("ann", "write a heron stands in the shallows").contains("ok: step 73, carved")
   expect ask("bo", "write").ends_with(held_back_with(8))
-}
-
-fn with_rain_held_back(scenario: fn()) {
-  with_server(words: sample_words.utf8_lossy(), () => {
-    hold_rain_back()
-    scenario()
-  })
 }
 
 // The words that a reply lists, each with its step.
@@ -451,14 +462,16 @@ fn expect_rain_overtaken(reply: Str) {
 }
 
 test "a held-back line is carved at once if someone else writes first again" with scenarios {
-  with_rain_held_back(() => {
+  with_server(sample_words, () => {
+    hold_rain_back()
     expect ask("ann", "write and waits").contains("ok: step 84, carved")
     expect_rain_overtaken(ask("bo", each("write", "write {rain}")))
   })
 }
 
 test "a held-back line goes where its fresh preview said if nobody else writes" with scenarios {
-  with_rain_held_back(() => {
+  with_server(sample_words, () => {
+    hold_rain_back()
     reply = ask("bo", "write")
     expect listed(reply) == ["ash step 94", "the step 108"]
     expect reply.ends_with("\nok: step 125, carved \"{rain}\"\n")
@@ -472,7 +485,8 @@ fn expect_carved_at(step: Int, line: Str, reply: Str) {
 }
 
 test "asking for a preview starts over, so the line can be held back once more" with scenarios {
-  with_rain_held_back(() => {
+  with_server(sample_words, () => {
+    hold_rain_back()
     _ = ask("bo", "preview {rain}")
     _ = ask("ann", "write and waits")
     expect ask("bo", "write").ends_with(held_back_with(9))
@@ -481,7 +495,8 @@ test "asking for a preview starts over, so the line can be held back once more" 
 }
 
 test "a writer's own line holds back the one that they were warned of again" with scenarios {
-  with_rain_held_back(() => {
+  with_server(sample_words, () => {
+    hold_rain_back()
     _ = ask("bo", "write and waits")
     expect is_held_back(ask("bo", "write {rain}"))
     expect_carved_at(136, rain, ask("bo", "write"))
@@ -489,7 +504,8 @@ test "a writer's own line holds back the one that they were warned of again" wit
 }
 
 test "a writer who is too late is held back again, and that is a warning too" with scenarios {
-  with_rain_held_back(() => {
+  with_server(sample_words, () => {
+    hold_rain_back()
     wait(13m)
     expect is_held_back(ask("bo", "write"))
     _ = ask("ann", "write and waits")
@@ -499,7 +515,8 @@ test "a writer who is too late is held back again, and that is a warning too" wi
 }
 
 test "each line has its own warning" with scenarios {
-  with_rain_held_back(() => {
+  with_server(sample_words, () => {
+    hold_rain_back()
     _ = ask("bo", "preview reeds")
     _ = ask("ann", "write and waits")
     expect is_held_back(ask("bo", "write reeds"))
@@ -508,7 +525,8 @@ test "each line has its own warning" with scenarios {
 }
 
 test "a warning belongs to the name, and outlasts its connection" with scenarios {
-  with_rain_held_back(() => {
+  with_server(sample_words, () => {
+    hold_rain_back()
     expect ask("bo", "quit") == "ok: farewell\n"
     reconnect("bo")
     _ = ask("ann", "write and waits")
@@ -518,7 +536,9 @@ test "a warning belongs to the name, and outlasts its connection" with scenarios
 
 test "once someone else has written, no wait or line of the writer's own holds it back"
     with scenarios {
-  with_rain_held_back(() => {
+  with_server(sample_words, () => {
+    hold_rain_back()
+
     // After 400 ticks, ann's line has left the rim.
     (before, after) = each((0, 1), (13, 0), (0, 400))
     wait(1m * before)
@@ -536,7 +556,7 @@ test "once someone else has written, no wait or line of the writer's own holds i
 }
 
 test "that someone else wrote first comes after the words that a line hurried" with scenarios {
-  with_server(() => {
+  with_server(ox_and_fox, () => {
     preview_an_ox()
     _ = ask("ann", "preview hush")
     wait(13m)
@@ -551,7 +571,8 @@ test "that someone else wrote first comes after the words that a line hurried" w
 }
 
 test "a refused preview, or another name's, doesn't start a line over" with scenarios {
-  with_rain_held_back(() => {
+  with_server(sample_words, () => {
+    hold_rain_back()
     _ = flood("ann", "preview {rain}", 300)
     expect flood("bo", "preview {rain}", 5).starts_with("no: the chisel")
     _ = ask("ann", "write and waits")
@@ -560,7 +581,8 @@ test "a refused preview, or another name's, doesn't start a line over" with scen
 }
 
 test "a warning goes with its preview, and then the line is carved as a new one" with scenarios {
-  with_rain_held_back(() => {
+  with_server(sample_words, () => {
+    hold_rain_back()
     if each("away", "pushed out") == "away" {
       _ = ask("bo", "quit")
       _ = ask("ann", "write and waits")
@@ -575,9 +597,8 @@ test "a warning goes with its preview, and then the line is carved as a new one"
 }
 
 test "a line that was held back because it may have been forgotten is warned too" with scenarios {
-  with_server(() => {
-    join("ann")
-    join("bo")
+  with_server(ox_and_fox, () => {
+    join_ann_and_bo()
     preview_numbers("bo", 251)
     expect ask("bo", "write 0").starts_with("no: a preview of that line may have been forgotten")
     _ = ask("ann", "write a")
@@ -586,7 +607,7 @@ test "a line that was held back because it may have been forgotten is warned too
 }
 
 test "of those who preview and write at once, nobody is held back twice" with scenarios {
-  with_server(() => {
+  with_server(ox_and_fox, () => {
     names = ["ann", "bo", "cy"]
     for name in names { join(name) }
     _ = simulate(only: [], () => tasks.map(names, name => {
@@ -609,8 +630,7 @@ const heron = "a heron stands in the shallows"
 
 // Takes a new stone to step 93, with ann and bo joined.
 fn write_moon_and_rain() {
-  join("ann")
-  join("bo")
+  join_ann_and_bo()
   _ = ask("ann", "write {moon}")
   _ = ask("bo", "preview {rain}")
   expect_carved_at(93, rain, ask("bo", "write"))
@@ -630,7 +650,7 @@ fn expect_three_lines_read_back() {
 }
 
 test "a line is listed with its words, even one that a later line brought" with scenarios {
-  with_server(words: sample_words.utf8_lossy(), () => {
+  with_server(sample_words, () => {
     write_moon_and_rain()
     _ = ask("ann", "write {heron}")
     expect_three_lines_read_back()
@@ -643,9 +663,8 @@ fn digit_rows(numbers: [Int]) -> Text {
 }
 
 test "lines and mine show five lines at a time, oldest first" with scenarios {
-  with_server(() => {
-    join("ann")
-    join("bo")
+  with_server(ox_and_fox, () => {
+    join_ann_and_bo()
     for n in 1..=7 {
       _ = ask(if n % 2 == 1 { "ann" } else { "bo" }, "write {n * 111}")
     }
@@ -665,7 +684,8 @@ test "lines and mine show five lines at a time, oldest first" with scenarios {
 }
 
 test "a line that was held back isn't listed until it's carved" with scenarios {
-  with_rain_held_back(() => {
+  with_server(sample_words, () => {
+    hold_rain_back()
     expect ask("bo", "mine") == "ok: 0 of 0 shown\n"
     _ = ask("bo", "write")
     expect ask("bo", "mine").starts_with("  (3) bo: {rain}\n")
@@ -673,7 +693,7 @@ test "a line that was held back isn't listed until it's carved" with scenarios {
 }
 
 test "whoever takes a name has its earlier lines too, and makes no words with them" with scenarios {
-  with_server(words: sample_words.utf8_lossy(), () => {
+  with_server(sample_words, () => {
     join("bo")
     expect_carved_at(42, rain, ask("bo", "write {rain}"))
     _ = ask("bo", "quit")
@@ -686,17 +706,6 @@ test "whoever takes a name has its earlier lines too, and makes no words with th
 }
 
 // ## Restarts
-
-fn saving_options(tick: Str = "1m", words: Str = "words.txt") -> List<Text> {
-  ["--listen", "127.0.0.1:8090", "--words", words, "--tick", tick, "--data", "wall"]
-}
-
-fn with_saved_wall(scenario: fn()) {
-  scenarios.run(main, autostart: false, files: [("words.txt", sample_words)], () => {
-    start(saving_options())
-    scenario()
-  })
-}
 
 fn rejoin() {
   for name in ["ann", "bo"] {
@@ -718,11 +727,11 @@ fn restart() {
 }
 
 test "after a restart the wall goes on where it stopped, whatever the tick" with scenarios {
-  with_saved_wall(() => {
+  with_server(sample_words, flags(is_saved: true), () => {
     write_moon_and_rain()
     kill()
     wait(5m)
-    start(saving_options(tick: "10s"))
+    start(flags(tick: "10s", is_saved: true))
     rejoin()
     expect ask("ann", "verses")
       == "  ann: {moon}\n  bo: {rain}\nok: step 93, the lines on the stone, oldest first\n"
@@ -737,9 +746,8 @@ test "after a restart the wall goes on where it stopped, whatever the tick" with
 }
 
 test "a preview outlasts a restart, but a bare write needs one on its connection" with scenarios {
-  with_saved_wall(() => {
-    join("ann")
-    join("bo")
+  with_server(sample_words, flags(is_saved: true), () => {
+    join_ann_and_bo()
     _ = ask("ann", "write {moon}")
     _ = ask("bo", "preview {rain}")
     restart()
@@ -753,16 +761,14 @@ test "a preview outlasts a restart, but a bare write needs one on its connection
 // the log's unused room has been cut off.
 const wall_before_rest: [(Str, [u8])] = embed "wall_before_rest/"
 
-fn with_older_folder(options: [Text], scenario: fn()) {
-  scenarios.run(main, autostart: false, files: [("words.txt", sample_words)], () => {
-    for (name, contents) in wall_before_rest { scenarios.write_file("wall/{name}", contents) }
-    start(options)
-    scenario()
-  })
+fn copy_wall_before_rest() {
+  for (name, contents) in wall_before_rest { scenarios.write_file("wall/{name}", contents) }
 }
 
 test "a folder from before `--rest` opens, and its preview still has its place" with scenarios {
-  with_older_folder(saving_options(), () => {
+  with_machine(sample_words, () => {
+    copy_wall_before_rest()
+    start(flags(is_saved: true))
     join("bo")
     wait(1m * each(0, 12))
     expect ask("bo", "write {rain}")
@@ -771,7 +777,7 @@ test "a folder from before `--rest` opens, and its preview still has its place" 
 }
 
 test "a warning outlasts a restart" with scenarios {
-  with_saved_wall(() => {
+  with_server(sample_words, flags(is_saved: true), () => {
     hold_rain_back()
     restart()
     _ = ask("ann", "write and waits")
@@ -785,7 +791,9 @@ type Pose = idle | typing | watching | not_reading
 
 test "a clean stop leaves the folder just as a kill would" with scenarios {
   set_time_limit(120s)
-  with_ann_and_bo(saving_options(tick: "100ms"), () => {
+  with_server(sample_words, flags(tick: "100ms", is_saved: true), () => {
+    join_ann_and_bo()
+
     // Comings and goings are saved by the hundred.
     for number in 0..each(0, 120) { join("guest{number}") }
     _ = ask("ann", "write {moon}")
@@ -804,7 +812,7 @@ test "a clean stop leaves the folder just as a kill would" with scenarios {
 }
 
 test "a warning that was lost while its writer was away doesn't come back" with scenarios {
-  with_saved_wall(() => {
+  with_server(sample_words, flags(is_saved: true), () => {
     hold_rain_back()
     if each("quit", "lost at a restart") == "quit" {
       _ = ask("bo", "quit")
@@ -822,9 +830,8 @@ test "a warning that was lost while its writer was away doesn't come back" with 
 }
 
 test "a restart doesn't change which preview is forgotten next, or that one was" with scenarios {
-  with_saved_wall(() => {
-    join("ann")
-    join("bo")
+  with_server(sample_words, flags(is_saved: true), () => {
+    join_ann_and_bo()
     preview_numbers("ann", 251)
     restart()
     expect ask("ann", "write 0").starts_with("no: a preview of that line may have been forgotten")
@@ -834,7 +841,7 @@ test "a restart doesn't change which preview is forgotten next, or that one was"
 }
 
 test "lines are read back after a restart" with scenarios {
-  with_saved_wall(() => {
+  with_server(sample_words, flags(is_saved: true), () => {
     write_moon_and_rain()
     restart()
     _ = ask("ann", "write {heron}")
@@ -843,9 +850,8 @@ test "lines are read back after a restart" with scenarios {
 }
 
 test "without --data, a restart begins a new wall, and no file is made" with scenarios {
-  with_server(() => {
-    join("ann")
-    join("bo")
+  with_server(ox_and_fox, () => {
+    join_ann_and_bo()
     _ = ask("ann", "write {moon}")
     expect ask("ann", "mine") == "  (1) ann: {moon}\nok: 1 of 1 shown\n"
     restart()
@@ -867,7 +873,7 @@ fn expect_refusal(reason: Str, options: Str = "--words words.txt --data wall") {
 }
 
 test "a folder belongs to one server at a time, and to its word list" with scenarios {
-  with_saved_wall(() => {
+  with_server(sample_words, flags(is_saved: true), () => {
     join("ann")
     _ = ask("ann", "write {moon}")
     expect_refusal("another server is using the folder")
@@ -879,7 +885,7 @@ test "a folder belongs to one server at a time, and to its word list" with scena
     expect_refusal("the word list differs", "--words fewer.txt --data wall")
 
     scenarios.write_file("same.txt", (words.reversed() + ["a", words[0]]).join("\n").upper_ascii())
-    start(saving_options(words: "same.txt"))
+    start(flags(is_saved: true, words_file: "same.txt"))
     connect("reader")
     expect ask("reader", "verses")
       == "  ann: {moon}\nok: step 41, the lines on the stone, oldest first\n"
@@ -887,7 +893,7 @@ test "a folder belongs to one server at a time, and to its word list" with scena
 }
 
 test "a wall that's damaged, or isn't there, is left alone" with scenarios {
-  with_saved_wall(() => {
+  with_server(sample_words, flags(is_saved: true), () => {
     write_moon_and_rain()
     kill()
 
@@ -903,10 +909,10 @@ test "a wall that's damaged, or isn't there, is left alone" with scenarios {
 }
 
 test "a folder with just hidden files and lost+found begins a new wall" with scenarios {
-  scenarios.run(main, autostart: false, files: [("words.txt", sample_words)], () => {
+  with_machine(sample_words, () => {
     scenarios.write_file("wall/.keep", "")
     scenarios.main_host().edit_disk(disk => { disk.folders["wall/lost+found"] = true })
-    start(saving_options())
+    start(flags(is_saved: true))
     join("ann")
     expect_carved_at(41, moon, ask("ann", "write {moon}"))
 
@@ -920,12 +926,12 @@ test "a folder with just hidden files and lost+found begins a new wall" with sce
 }
 
 test "a server that can't write doesn't start, and the wall waits for one that can" with scenarios {
-  with_saved_wall(() => {
+  with_server(sample_words, flags(is_saved: true), () => {
     write_moon_and_rain()
     kill()
 
     scenarios.set_disk_fault(each(:full, :error))
-    outcome = scenarios.run_command(saving_options().join(" "))
+    outcome = scenarios.run_command(flags(is_saved: true).join(" "))
     expect outcome.exit_code == 1 and outcome.stderr.contains("can't read or write the wall")
 
     scenarios.set_disk_fault(:ok)
@@ -939,7 +945,7 @@ test "a server that can't write doesn't start, and the wall waits for one that c
 // ## Crashes
 
 test "if a save fails, the server stops before anyone sees the change" with scenarios {
-  with_saved_wall(() => {
+  with_server(sample_words, flags(is_saved: true), () => {
     write_moon_and_rain()
     _ = ask("bo", "watch")
     since = checkpoint()
@@ -973,11 +979,10 @@ fn word_rows(text: Str) -> List<Text> {
 
 test "whatever fails, nothing that was shown is taken back or repeated" with scenarios {
   set_time_limit(120s)
-  with_saved_wall(() => {
-    // Recovery can take a minute, in which no line may leave the rim.
-    start(saving_options(tick: "1s"))
-    join("ann")
-    join("bo")
+
+  // Recovery can take a minute, in which no line may leave the rim.
+  with_server(sample_words, flags(tick: "1s", is_saved: true), () => {
+    join_ann_and_bo()
     connect("cy")
     _ = ask("cy", "watch")
     _ = ask("ann", "write {moon}")
@@ -991,7 +996,7 @@ test "whatever fails, nothing that was shown is taken back or repeated" with sce
     told = shown.join("") + hear("cy")
 
     power_loss()
-    start(saving_options(tick: "1h"))
+    start(flags(tick: "1h", is_saved: true))
     connect("reader")
     kept = ask("reader", "lines")
     expect kept.count(moon) == 1
@@ -1008,15 +1013,15 @@ test "whatever fails, nothing that was shown is taken back or repeated" with sce
 }
 
 test "a crash while a wall is first made or loaded is no reason to refuse it" with scenarios {
-  scenarios.run(main, autostart: false, files: [("words.txt", sample_words)], () => {
+  with_machine(sample_words, () => {
     is_new = each(true, false)
     if not is_new {
-      start(saving_options())
+      start(flags(is_saved: true))
       write_moon_and_rain()
       kill()
     }
 
-    simulate(() => start(saving_options(tick: "1h")))
+    simulate(() => start(flags(tick: "1h", is_saved: true)))
     power_loss()
     start([])
     connect("reader")
@@ -1029,8 +1034,7 @@ fn folder_size() -> Int { files_on_disk().values().sum(contents => contents.size
 // A stone full of letters with a long name makes large records, so a few lines fill the log.
 test "a crash while the whole wall takes the place of its records loses nothing" with scenarios {
   set_time_limit(120s)
-  with_saved_wall(() => {
-    start(saving_options(tick: "1h"))
+  with_server(sample_words, flags(tick: "1h", is_saved: true), () => {
     write_moon_and_rain()
     _ = ask("bo", "preview reeds")
     name = "z".repeat(16)
@@ -1062,21 +1066,6 @@ test "a crash while the whole wall takes the place of its records loses nothing"
 
 const resting = ", and the stone is resting"
 
-fn resting_options(rest: Int = 6, tick: Str = "10ms", is_saved: Bool = false) -> List<Text> {
-  var options: List<Text> = ["--listen", "127.0.0.1:8090", "--words", "words.txt", "--tick", tick]
-  if is_saved { options += ["--data", "wall"] }
-  options + ["--rest", "{rest}"]
-}
-
-fn with_ann_and_bo(options: [Text], scenario: fn()) {
-  scenarios.run(main, autostart: false, files: [("words.txt", sample_words)], () => {
-    start(options)
-    join("ann")
-    join("bo")
-    scenario()
-  })
-}
-
 fn kill_and_start(options: [Text]) {
   kill()
   start(options)
@@ -1091,7 +1080,8 @@ fn expect_rest_at(step: Int) {
 }
 
 test "the stone rests when it's new and after a line, and its views say so" with scenarios {
-  with_ann_and_bo(resting_options(), () => {
+  with_server(sample_words, flags(tick: "10ms", rest: 6), () => {
+    join_ann_and_bo()
     wait(4s)
     expect ask("ann", "verses")
       == "ok: step 0, the lines on the stone, oldest first, and the stone is resting\n"
@@ -1104,7 +1094,8 @@ test "the stone rests when it's new and after a line, and its views say so" with
 }
 
 test "writers who come apart make words together" with scenarios {
-  with_ann_and_bo(resting_options(), () => {
+  with_server(sample_words, flags(tick: "10ms", rest: 6), () => {
+    join_ann_and_bo()
     _ = ask("ann", "write {moon}")
     expect_rest_at(45)
     expect ask("bo", "write {rain}")
@@ -1125,7 +1116,8 @@ test "writers who come apart make words together" with scenarios {
 }
 
 test "until the stone rests, a line gets its two blanks" with scenarios {
-  with_ann_and_bo(resting_options(tick: "1m"), () => {
+  with_server(sample_words, flags(rest: 6), () => {
+    join_ann_and_bo()
     expect_carved_at(39, moon, ask("ann", "write {moon}"))
     ticks = each(0, 5)
     wait(1m * ticks)
@@ -1135,17 +1127,18 @@ test "until the stone rests, a line gets its two blanks" with scenarios {
 }
 
 test "the rest may be kept, changed or left out at a restart" with scenarios {
-  with_ann_and_bo(resting_options(is_saved: true), () => {
+  with_server(sample_words, flags(tick: "10ms", rest: 6, is_saved: true), () => {
+    join_ann_and_bo()
     _ = ask("ann", "write {moon}")
     expect_rest_at(45)
     for (rest, step) in [(6, 45), (10, 49), (2, 49)] {
-      kill_and_start(resting_options(rest, is_saved: true))
+      kill_and_start(flags(tick: "10ms", rest: rest, is_saved: true))
       expect_rest_at(step)
     }
 
     expect_carved_at(89, rain, ask("bo", "write {rain}"))
     expect_rest_at(91)
-    kill_and_start(saving_options())
+    kill_and_start(flags(is_saved: true))
     wait(3m)
     expect ask("ann", "verses").ends_with("ok: step 94, the lines on the stone, oldest first\n")
   })
@@ -1153,7 +1146,8 @@ test "the rest may be kept, changed or left out at a restart" with scenarios {
 
 test "the longest rest lets a line leave the rim, and the shortest doesn't" with scenarios {
   (rest, step, lines) = each((336, 375, ""), (2, 41, "  ann: {moon}\n"))
-  with_ann_and_bo(resting_options(rest), () => {
+  with_server(sample_words, flags(tick: "10ms", rest: rest), () => {
+    join_ann_and_bo()
     _ = ask("ann", "write {moon}")
     expect_rest_at(step)
     expect ask("ann", "verses").starts_with("{lines}ok: ")
@@ -1161,25 +1155,27 @@ test "the longest rest lets a line leave the rim, and the shortest doesn't" with
 }
 
 test "a bad rest is refused before any folder is made" with scenarios {
-  scenarios.run(main, autostart: false, files: [("words.txt", sample_words)], () => {
+  with_machine(sample_words, () => {
     rest = each("1", "337", "x", "0", "-6", "6.5", "18446744073709551622", "")
-    outcome = scenarios.run_command("{saving_options().join(" ")} --rest {rest}")
+    outcome = scenarios.run_command("{flags(is_saved: true).join(" ")} --rest {rest}")
     expect outcome.exit_code == 2 and outcome.stderr.contains("--rest")
     expect files_on_disk().keys() == ["words.txt"]
   })
 }
 
 test "a rest may be added to a wall that had none" with scenarios {
-  with_ann_and_bo(saving_options(), () => {
+  with_server(sample_words, flags(is_saved: true), () => {
+    join_ann_and_bo()
     expect ask("ann", "verses") == "ok: step 0, the lines on the stone, oldest first\n"
     expect_carved_at(41, moon, ask("ann", "write {moon}"))
-    kill_and_start(resting_options(is_saved: true))
+    kill_and_start(flags(tick: "10ms", rest: 6, is_saved: true))
     expect_rest_at(47)
   })
 }
 
 test "a resting stone writes nothing to disk" with scenarios {
-  with_ann_and_bo(resting_options(is_saved: true), () => {
+  with_server(sample_words, flags(tick: "10ms", rest: 6, is_saved: true), () => {
+    join_ann_and_bo()
     _ = ask("ann", "write {moon}")
     expect_rest_at(45)
     before = files_on_disk()
@@ -1196,7 +1192,8 @@ fn expect_words_made(name: Str, shown: Str) {
 }
 
 test "a preview comes true before or during a rest, and lasts as long as the rest" with scenarios {
-  with_ann_and_bo(resting_options(tick: "1m", is_saved: true), () => {
+  with_server(sample_words, flags(rest: 6, is_saved: true), () => {
+    join_ann_and_bo()
     _ = ask("ann", "write {moon}")
     wait(1m * each(0, 5, 6))
     shown = ask("bo", "preview {rain}")
@@ -1210,7 +1207,8 @@ test "a preview comes true before or during a rest, and lasts as long as the res
 }
 
 test "a preview still runs out if the rest is more than 12 ticks away" with scenarios {
-  with_ann_and_bo(resting_options(13, tick: "1m"), () => {
+  with_server(sample_words, flags(rest: 13), () => {
+    join_ann_and_bo()
     _ = ask("ann", "write {moon}")
     _ = ask("bo", "preview {rain}")
     wait(13m)
@@ -1220,7 +1218,8 @@ test "a preview still runs out if the rest is more than 12 ticks away" with scen
 }
 
 test "a warned line goes straight in on a resting stone if someone wrote first" with scenarios {
-  with_ann_and_bo(resting_options(), () => {
+  with_server(sample_words, flags(tick: "10ms", rest: 6), () => {
+    join_ann_and_bo()
     _ = ask("bo", "preview {rain}")
     _ = ask("ann", "write {moon}")
     expect_rest_at(45)
@@ -1234,9 +1233,10 @@ test "a warned line goes straight in on a resting stone if someone wrote first" 
 }
 
 test "a preview from before the rest was added keeps its place and its words" with scenarios {
-  with_older_folder(resting_options(is_saved: true), () => {
-    join("ann")
-    join("bo")
+  with_machine(sample_words, () => {
+    copy_wall_before_rest()
+    start(flags(tick: "10ms", rest: 6, is_saved: true))
+    join_ann_and_bo()
     expect_rest_at(47)
     expect_carved_at(93, rain, ask("bo", "write {rain}"))
     expect_words_made("bo", rain_with_words)
@@ -1244,11 +1244,12 @@ test "a preview from before the rest was added keeps its place and its words" wi
 }
 
 test "if the rest is left out, a line is held back once a tick passes its place" with scenarios {
-  with_ann_and_bo(resting_options(is_saved: true), () => {
+  with_server(sample_words, flags(tick: "10ms", rest: 6, is_saved: true), () => {
+    join_ann_and_bo()
     _ = ask("ann", "write {moon}")
     expect_rest_at(45)
     var shown = ask("bo", "preview {rain}")
-    kill_and_start(saving_options())
+    kill_and_start(flags(is_saved: true))
 
     is_late = each(false, true)
     if is_late {
@@ -1263,11 +1264,12 @@ test "if the rest is left out, a line is held back once a tick passes its place"
 }
 
 test "if the rest is made longer, a tick passes a preview's place" with scenarios {
-  with_ann_and_bo(resting_options(is_saved: true), () => {
+  with_server(sample_words, flags(tick: "10ms", rest: 6, is_saved: true), () => {
+    join_ann_and_bo()
     _ = ask("ann", "write {moon}")
     expect_rest_at(45)
     _ = ask("bo", "preview {rain}")
-    kill_and_start(resting_options(7, is_saved: true))
+    kill_and_start(flags(tick: "10ms", rest: 7, is_saved: true))
     expect_rest_at(46)
 
     expect ask("bo", "write {rain}")
@@ -1279,7 +1281,8 @@ test "if the rest is made longer, a tick passes a preview's place" with scenario
 }
 
 test "of those who write at once on a resting stone, just one goes straight in" with scenarios {
-  with_ann_and_bo(resting_options(tick: "1h"), () => {
+  with_server(sample_words, flags(tick: "1h", rest: 6), () => {
+    join_ann_and_bo()
     join("cy")
     replies = simulate(only: [], () => tasks.map(["ann", "bo", "cy"], it => ask(it, "write moth")))
     expect replies.map(stone_step).sorted() == [4, 10, 16]
@@ -1289,7 +1292,8 @@ test "of those who write at once on a resting stone, just one goes straight in" 
 // ## What a preview promises
 
 test "a preview gives no deadline if its place is where the stone rests" with scenarios {
-  with_ann_and_bo(resting_options(), () => {
+  with_server(sample_words, flags(tick: "10ms", rest: 6), () => {
+    join_ann_and_bo()
     _ = ask("ann", "write {moon}")
     expect_rest_at(45)
     expect ask("bo", "preview {rain}")
@@ -1300,7 +1304,8 @@ test "a preview gives no deadline if its place is where the stone rests" with sc
 }
 
 test "a preview says how many of its words must wait for later lines" with scenarios {
-  with_ann_and_bo(resting_options(), () => {
+  with_server(sample_words, flags(tick: "10ms", rest: 6), () => {
+    join_ann_and_bo()
     _ = ask("ann", "write {moon}")
     expect_rest_at(45)
     _ = ask("bo", "write {rain}")
@@ -1328,7 +1333,8 @@ fn word_steps(reply: Str) -> List<Int> {
 
 test "a fresh preview counts the words that wait, but not one at the resting step" with scenarios {
   is_short = each(true, false)
-  with_ann_and_bo(resting_options(if is_short { 6 } else { 12 }, tick: "1h"), () => {
+  with_server(sample_words, flags(tick: "1h", rest: if is_short { 6 } else { 12 }), () => {
+    join_ann_and_bo()
     _ = ask("ann", "write {moon}")
     _ = ask("bo", "preview {rain}")
     expect_carved_at(71, heron, ask("ann", "write {heron}"))
@@ -1355,7 +1361,8 @@ test "a preview's deadline and its waiting words each depend on the rest" with s
     (30, "within 12 ticks"),
   )
 
-  with_ann_and_bo(resting_options(rest, tick: "1h"), () => {
+  with_server(sample_words, flags(tick: "1h", rest: rest), () => {
+    join_ann_and_bo()
     _ = ask("ann", "write {moon}")
     shown = ask("bo", "preview {rain}")
     expect listed(shown) == ["the step 89", "sea step 121"]
@@ -1364,7 +1371,8 @@ test "a preview's deadline and its waiting words each depend on the rest" with s
 }
 
 test "without a rest, a preview has a deadline and no word waits" with scenarios {
-  with_ann_and_bo(saving_options(), () => {
+  with_server(sample_words, () => {
+    join_ann_and_bo()
     _ = ask("ann", "write {moon}")
     shown = ask("bo", "preview {rain}")
     expect listed(shown) == ["the step 91", "sea step 123"]
@@ -1388,8 +1396,8 @@ test "a preview gives a deadline exactly when its writer can be late" (
   ticks: Ticks,
   is_held: Bool,
 ) with scenarios {
-  options = if rest is some(count) { resting_options(count, "10s") } else { saving_options("10s") }
-  with_ann_and_bo(options, () => {
+  with_server(sample_words, flags(tick: "10s", rest: rest), () => {
+    join_ann_and_bo()
     shown = show_preview(after: "box", ticks, "oo", is_held)
     wait(10s * 13)
     is_late = is_held_back(ask("bo", "write"))
@@ -1422,7 +1430,8 @@ test "if only ticks follow a line, it makes just the words that weren't said to 
   ticks: Ticks,
   is_held: Bool,
 ) with scenarios {
-  with_ann_and_bo(resting_options(rest, "10s"), () => {
+  with_server(sample_words, flags(tick: "10s", rest: rest), () => {
+    join_ann_and_bo()
     _ = ask("ann", "write {lines[0].line()}")
     shown = show_preview(after: lines[1].line(), ticks, lines[2].line(), is_held)
     expect ask("bo", "write").contains("carved")
@@ -1440,7 +1449,7 @@ test "if only ticks follow a line, it makes just the words that weren't said to 
 fn hear(connection: Str) -> Text { write_bytes(connection, "", 1s).bytes().utf8_lossy() }
 
 test "a watcher hears of each line and word once, in order, until they stop" with scenarios {
-  with_server(() => {
+  with_server(ox_and_fox, () => {
     preview_an_ox()
     connect("cy")
     expect ask("cy", "watch") == "ok: watching\n"
@@ -1460,9 +1469,8 @@ test "a watcher hears of each line and word once, in order, until they stop" wit
 }
 
 test "a watcher hears nothing of a preview, or of a line being held back" with scenarios {
-  with_server(words: sample_words.utf8_lossy(), () => {
-    join("ann")
-    join("bo")
+  with_server(sample_words, () => {
+    join_ann_and_bo()
     connect("reader")
     _ = ask("ann", "write {moon}")
     expect ask("reader", "watch") == "ok: watching\n"
@@ -1481,9 +1489,8 @@ test "a watcher hears nothing of a preview, or of a line being held back" with s
 }
 
 test "news doesn't spoil a command that's half typed" with scenarios {
-  with_server(() => {
-    join("ann")
-    join("bo")
+  with_server(ox_and_fox, () => {
+    join_ann_and_bo()
     _ = ask("bo", "watch")
     expect write_bytes("bo", "write slow", 1s).bytes() == ""
     _ = ask("ann", "write quick")
@@ -1496,7 +1503,7 @@ test "news doesn't spoil a command that's half typed" with scenarios {
 // ## Limits
 
 test "a flood of lines is slowed, even if it reconnects" with scenarios {
-  with_server(() => {
+  with_server(ox_and_fox, () => {
     join("ann")
     verb = each("write", "preview")
     replies = flood("ann", "{verb} a", 301)
@@ -1511,7 +1518,7 @@ test "a flood of lines is slowed, even if it reconnects" with scenarios {
 }
 
 test "a neighbor who keeps previewing can't stop a line from being written" with scenarios {
-  with_server(() => {
+  with_server(ox_and_fox, () => {
     preview_an_ox()
     _ = flood("ann", "preview a", 301)
     expect ask("bo", "write").contains("carved \"oo\"")
@@ -1520,7 +1527,7 @@ test "a neighbor who keeps previewing can't stop a line from being written" with
 
 // The commands come from `help`, so that a new one is tried too.
 test "no flood from a neighbor who adds no text changes what a write does" with scenarios {
-  with_server(() => {
+  with_server(ox_and_fox, () => {
     preview_an_ox()
     verbs = command.help.map(line => line.cut(' ').0).filter(verb => verb != "write")
     _ = flood("ann", "{each(verbs)}{each("", " 1")}", 310)
@@ -1534,7 +1541,7 @@ fn preview_numbers(name: Str, count: Int) {
 }
 
 test "a name keeps its last 250 previews" with scenarios {
-  with_server(() => {
+  with_server(ox_and_fox, () => {
     join("ann")
     preview_numbers("ann", 251)
     expect ask("ann", "write 1") == "ok: step 13, carved \"1\"\n"
@@ -1544,13 +1551,12 @@ test "a name keeps its last 250 previews" with scenarios {
 }
 
 test "a line whose preview was forgotten gets a new one, and still makes its words" with scenarios {
-  with_server(words: "the\nsea\n", () => {
+  with_server("the\nsea\n", () => {
     line = "and the rain read it aloud to the stones"
     the = "  the      step 91, spoke 11, by bo, ann\n"
     sea = "  sea      step 123, spoke 10, by bo, ann\n"
     summary = "it would make 2 words if you `write` within 12 ticks\n"
-    join("ann")
-    join("bo")
+    join_ann_and_bo()
     _ = ask("ann", "write the moon is a slow wheel over the water")
     expect ask("bo", "preview {line}") == "{the}{sea}ok: {summary}"
 
@@ -1565,9 +1571,8 @@ test "a line whose preview was forgotten gets a new one, and still makes its wor
 }
 
 test "a forgotten preview slows only its own writer, until someone else writes" with scenarios {
-  with_server(() => {
-    join("ann")
-    join("bo")
+  with_server(ox_and_fox, () => {
+    join_ann_and_bo()
     preview_numbers("bo", 251)
     expect ask("ann", "write a") == "ok: step 3, carved \"a\"\n"
 
@@ -1586,7 +1591,8 @@ fn run_short_of_memory() {
 
 test "short of memory, a name keeps its last ten previews, and is told of any other"
     with scenarios {
-  with_ann_and_bo(saving_options(), () => {
+  with_server(sample_words, flags(is_saved: true), () => {
+    join_ann_and_bo()
     _ = ask("ann", "write {moon}")
     _ = ask("bo", "preview {rain}")
     later_previews = each(9, 10)
@@ -1607,7 +1613,7 @@ test "short of memory, a name keeps its last ten previews, and is told of any ot
 }
 
 test "writers who give way to each other at once each keep their warning" with scenarios {
-  with_server(() => {
+  with_server(ox_and_fox, () => {
     names = ["ann", "bo", "cy"]
     for name in names {
       join(name)
