@@ -449,15 +449,14 @@ fn hold_rain_back() {
   expect ask("bo", "write").ends_with(held_back_with(8))
 }
 
-// The words that a reply lists, each with its step.
-fn listed(reply: Str) -> List<Text> {
-  body = reply.lines().filter(line => line.starts_with("  "))
-  body.map(line => line.cut(',').0.words().list().join(" "))
-}
-
 // This is bo's reply if ann has written just "and waits" since his warning.
 fn expect_rain_overtaken(reply: Str) {
-  expect listed(reply) == ["rate step 101", "tear step 107", "test step 121", "awe step 126"]
+  expect word_rows(reply) == [
+    "rate     step 101, spoke 2, by bo, ann",
+    "tear     step 107, spoke 2, by bo, ann",
+    "test     step 121, spoke 5, by bo, ann",
+    "awe      step 126, spoke 7, by bo, ann",
+  ]
   expect reply.ends_with("\nok: step 126, carved \"{rain}\", but someone else wrote first\n")
 }
 
@@ -473,7 +472,8 @@ test "a held-back line goes where its fresh preview said if nobody else writes" 
   with_server(sample_words, () => {
     hold_rain_back()
     reply = ask("bo", "write")
-    expect listed(reply) == ["ash step 94", "the step 108"]
+    expect word_rows(reply)
+      == ["ash      step 94, spoke 9, by bo, ann", "the      step 108, spoke 4, by bo, ann"]
     expect reply.ends_with("\nok: step 125, carved \"{rain}\"\n")
   })
 }
@@ -1327,10 +1327,6 @@ test "a preview says how many of its words must wait for later lines" with scena
   })
 }
 
-fn word_steps(reply: Str) -> List<Int> {
-  listed(reply).filter_map(it => it.cut_last(' ').1?.to_int())
-}
-
 test "a fresh preview counts the words that wait, but not one at the resting step" with scenarios {
   is_short = each(true, false)
   with_server(sample_words, flags(tick: "1h", rest: if is_short { 6 } else { 12 }), () => {
@@ -1342,10 +1338,24 @@ test "a fresh preview counts the words that wait, but not one at the resting ste
     fresh = ask("bo", "write")
     opening = "\nno: the stone has moved on since your preview, and now it would make"
     if is_short {
-      expect word_steps(fresh) == [91, 115, 122, 123]
+      expect word_rows(fresh) == [
+        "the      step 91, spoke 10, by bo, ann",
+        "ease     step 115, spoke 6, by bo, ann",
+        "dew      step 122, spoke 9, by bo, ann",
+        "oats     step 123, spoke 10, by bo, ann",
+      ]
       expect fresh.ends_with("{opening} 4 words if you `write` it next\n")
     } else {
-      expect word_steps(fresh) == [92, 106, 126, 127, 131, 139, 145, 166]
+      expect word_rows(fresh) == [
+        "ash      step 92, spoke 9, by bo, ann",
+        "the      step 106, spoke 4, by bo, ann",
+        "sea      step 126, spoke 9, by bo, ann",
+        "tale     step 127, spoke 9, by bo, ann",
+        "ores     step 131, spoke 12, by bo, ann",
+        "awe      step 139, spoke 12, by bo, ann",
+        "low      step 145, spoke 2, by bo, ann",
+        "owl      step 166, spoke 7, by bo, ann",
+      ]
       expect fresh.ends_with(
         "{opening} 8 words if you `write` it next, though 3 must wait for later lines\n"
       )
@@ -1365,7 +1375,8 @@ test "a preview's deadline and its waiting words each depend on the rest" with s
     join_ann_and_bo()
     _ = ask("ann", "write {moon}")
     shown = ask("bo", "preview {rain}")
-    expect listed(shown) == ["the step 89", "sea step 121"]
+    expect word_rows(shown)
+      == ["the      step 89, spoke 11, by bo, ann", "sea      step 121, spoke 10, by bo, ann"]
     expect shown.ends_with("\nok: it would make 2 words if you `write` {ending}\n")
   })
 }
@@ -1375,7 +1386,8 @@ test "without a rest, a preview has a deadline and no word waits" with scenarios
     join_ann_and_bo()
     _ = ask("ann", "write {moon}")
     shown = ask("bo", "preview {rain}")
-    expect listed(shown) == ["the step 91", "sea step 123"]
+    expect word_rows(shown)
+      == ["the      step 91, spoke 11, by bo, ann", "sea      step 123, spoke 10, by bo, ann"]
     expect shown.ends_with("\nok: it would make 2 words if you `write` within 12 ticks\n")
   })
 }
