@@ -2,15 +2,19 @@
 // race can be repeated.
 import runtime
 import tasks
-import server/scenarios { checkpoint, close, send_sigterm, wait, write_bytes, write_bytes_until }
-import server/scenarios { kill, power_loss, start }
+import server/scenarios { checkpoint, close, kill, power_loss, send_sigterm, start, wait }
+import server/scenarios { write_bytes }
 import ./command
+import ./scenes/players { ask, connect, expect_carved_at, expect_rest_at, flood, hear }
+import ./scenes/players { is_held_back, join, join_ann_and_bo, overtaken, preview_numbers }
+import ./scenes/players { reconnect, rejoin, resting, stone_step, word_rows }
+import ./scenes/samples { expect_three_lines_read_back, heron, moon, ox_and_fox, preview_an_ox }
+import ./scenes/samples { rain, rain_with_words, sample_words, write_moon_and_rain }
 
-const ox_and_fox = "ox\nfox\n"
-const sample_words: [u8] = embed "../words.txt"
+// ## Running the server
 
 // Unless it's told otherwise, the text only creeps when a test waits for it, and never rests.
-fn flags(
+pub fn flags(
   tick: Str = "1m",
   rest: Int? = none,
   is_saved: Bool = false,
@@ -23,42 +27,37 @@ fn flags(
 }
 
 // The machine has just the list in words.txt, and the scene starts the server itself.
-fn with_machine(words: [u8], scene: fn()) {
+pub fn with_machine(words: [u8], scene: fn()) {
   scenarios.run(main, autostart: false, files: [("words.txt", words)], scene)
 }
 
-fn with_server(words: [u8], options: [Text] = flags(), scene: fn()) {
+pub fn with_server(words: [u8], options: [Text] = flags(), scene: fn()) {
   with_machine(words, () => {
     start(options)
     scene()
   })
 }
 
-fn is_whole_reply(text: Str) -> Bool {
-  last = text.lines().last() else return false
-  text.ends_with("\n") and (last.starts_with("ok: ") or last.starts_with("no: "))
+// However the server ends, ann and bo join the next one.
+pub fn restart() {
+  match each("kill", "power cut", "shutdown") {
+    "kill" => kill()
+    "power cut" => power_loss()
+    else => send_sigterm()
+  }
+
+  start([])
+  rejoin()
 }
 
-fn send_and_read(connection: Str, text: Str) -> Text {
-  reply = write_bytes_until(connection, text, 5s, it => is_whole_reply(it.bytes().utf8_lossy()))
-  reply.bytes().utf8_lossy()
+pub fn kill_and_start(options: [Text]) {
+  kill()
+  start(options)
+  rejoin()
 }
 
-// Sends one command on the named connection, and returns its reply.
-fn ask(connection: Str, line: Str) -> Text { send_and_read(connection, "{line}\n") }
-
-fn connect(connection: Str) {
-  expect send_and_read(connection, "").contains("Spiral Inscription")
-}
-
-fn join(name: Str) {
-  connect(name)
-  expect ask(name, "join {name}") == "ok: welcome, {name}\n"
-}
-
-fn join_ann_and_bo() {
-  join("ann")
-  join("bo")
+pub fn files_on_disk() -> Map<Text, List<u8>> {
+  scenarios.main_host().edit_disk(disk => disk.files)
 }
 
 // ## Connections
@@ -246,15 +245,6 @@ test "a spin turns only that player's view" with scenarios {
 
 // ## Previews
 
-// bo's line is booked for 12 steps after the x, so its two o's are 13 and 14 from it.
-fn preview_an_ox() {
-  join_ann_and_bo()
-  _ = ask("ann", "write box")
-  expect ask("bo", "preview oo")
-    == "  ox       step 19, spoke 2, by bo, ann\n  ox       step 21, spoke 3, by bo, ann\n"
-      + "ok: it would make 2 words if you `write` within 12 ticks\n"
-}
-
 test "a preview comes true, however many of its ticks the writer takes" with scenarios {
   with_server(ox_and_fox, () => {
     preview_an_ox()
@@ -316,11 +306,6 @@ test "a bare write doesn't carve an old draft when the new one was refused" with
   })
 }
 
-// Sends the same line many times at once, and returns the replies.
-fn flood(connection: Str, line: Str, count: Int) -> Text {
-  write_bytes(connection, "{line}\n".repeat(count), 1s).bytes().utf8_lossy()
-}
-
 test "a bare write never means an earlier line than the last one that was offered" with scenarios {
   with_server(ox_and_fox, () => {
     preview_an_ox()
@@ -348,12 +333,6 @@ test "a mistake that offers no other line leaves a bare write its meaning" with 
 
     expect ask("bo", "write").contains("carved \"oo\"")
   })
-}
-
-fn reconnect(name: Str) {
-  close(name)
-  wait(1s)
-  join(name)
 }
 
 test "a preview comes true after its writer reconnects" with scenarios {
@@ -429,12 +408,6 @@ test "others who preview, spin and come and go at the same time can't spoil a pr
 
 // ## Lines that were held back
 
-const rain = "and the rain read it aloud to the stones"
-const overtaken = ", but someone else wrote first"
-
-// Whether the reply holds a line back because its preview is out of date.
-fn is_held_back(reply: Str) -> Bool { reply.contains("no: the stone has moved on since your") }
-
 fn held_back_with(word_count: Int) -> Text {
   "no: the stone has moved on since your preview, and now it would make {word_count} words"
     + " if you `write` within 12 ticks\n"
@@ -443,9 +416,9 @@ fn held_back_with(word_count: Int) -> Text {
 // Ends at step 73, where ann has spoiled bo's preview of `rain` and his line has been held back.
 fn hold_rain_back() {
   join_ann_and_bo()
-  _ = ask("ann", "write the moon is a slow wheel over the water")
+  _ = ask("ann", "write {moon}")
   _ = ask("bo", "preview {rain}")
-  expect ask("ann", "write a heron stands in the shallows").contains("ok: step 73, carved")
+  expect ask("ann", "write {heron}").contains("ok: step 73, carved")
   expect ask("bo", "write").ends_with(held_back_with(8))
 }
 
@@ -476,12 +449,6 @@ test "a held-back line goes where its fresh preview said if nobody else writes" 
       == ["ash      step 94, spoke 9, by bo, ann", "the      step 108, spoke 4, by bo, ann"]
     expect reply.ends_with("\nok: step 125, carved \"{rain}\"\n")
   })
-}
-
-// Expects the line to be carved, without the ending that says that someone else wrote first.
-fn expect_carved_at(step: Int, line: Str, reply: Str) {
-  expect reply.contains("ok: step {step}, carved \"{line}\"")
-  expect not reply.contains(overtaken)
 }
 
 test "asking for a preview starts over, so the line can be held back once more" with scenarios {
@@ -625,30 +592,6 @@ test "of those who preview and write at once, nobody is held back twice" with sc
 
 // ## Reading back
 
-const moon = "the moon is a slow wheel over the water"
-const heron = "a heron stands in the shallows"
-
-// Takes a new stone to step 93, with ann and bo joined.
-fn write_moon_and_rain() {
-  join_ann_and_bo()
-  _ = ask("ann", "write {moon}")
-  _ = ask("bo", "preview {rain}")
-  expect_carved_at(93, rain, ask("bo", "write"))
-}
-
-const rain_with_words = "  (2) bo: and the rain read it aloud to the stones\n"
-  + "    the      step 91, spoke 11, by bo, ann\n"
-  + "    sea      step 123, spoke 10, by bo, ann\n"
-
-fn expect_three_lines_read_back() {
-  expect ask("bo", "mine") == "{rain_with_words}ok: 1 of 1 shown\n"
-  expect ask("bo", "lines")
-    == "  (1) ann: {moon}\n{rain_with_words}  (3) ann: {heron}\n"
-      + "    soil     step 106, spoke 3, by ann, bo\n"
-      + "    sea      step 114, spoke 6, by ann, bo\n"
-      + "ok: 3 of 3 shown\n"
-}
-
 test "a line is listed with its words, even one that a later line brought" with scenarios {
   with_server(sample_words, () => {
     write_moon_and_rain()
@@ -706,25 +649,6 @@ test "whoever takes a name has its earlier lines too, and makes no words with th
 }
 
 // ## Restarts
-
-fn rejoin() {
-  for name in ["ann", "bo"] {
-    close(name)
-    join(name)
-  }
-}
-
-// However the server ends, ann and bo join the next one.
-fn restart() {
-  match each("kill", "power cut", "shutdown") {
-    "kill" => kill()
-    "power cut" => power_loss()
-    else => send_sigterm()
-  }
-
-  start([])
-  rejoin()
-}
 
 test "after a restart the wall goes on where it stopped, whatever the tick" with scenarios {
   with_server(sample_words, flags(is_saved: true), () => {
@@ -863,8 +787,6 @@ test "without --data, a restart begins a new wall, and no file is made" with sce
 
 // ## Refusing to start
 
-fn files_on_disk() -> Map<Text, List<u8>> { scenarios.main_host().edit_disk(disk => disk.files) }
-
 fn expect_refusal(reason: Str, options: Str = "--words words.txt --data wall") {
   before = files_on_disk()
   outcome = scenarios.run_command("--listen 127.0.0.1:8091 {options}")
@@ -966,17 +888,6 @@ test "if a save fails, the server stops before anyone sees the change" with scen
   })
 }
 
-// The step that a reply gives as the stone's, or 0 if it gives none.
-fn stone_step(reply: Str) -> Int {
-  rest = reply.cut_text("ok: step ").1 else return 0
-  rest.cut(',').0.to_int() else panic("that isn't a step")
-}
-
-// The rows that stand for words, without their margins.
-fn word_rows(text: Str) -> List<Text> {
-  text.lines().filter(row => row.contains(", by ")).map(row => "{row.trim_prefix("*").trim()}")
-}
-
 test "whatever fails, nothing that was shown is taken back or repeated" with scenarios {
   set_time_limit(120s)
 
@@ -1063,21 +974,6 @@ test "a crash while the whole wall takes the place of its records loses nothing"
 }
 
 // ## Resting
-
-const resting = ", and the stone is resting"
-
-fn kill_and_start(options: [Text]) {
-  kill()
-  start(options)
-  rejoin()
-}
-
-// Lets 400 ticks of 10ms go by first.
-fn expect_rest_at(step: Int) {
-  wait(4s)
-  expect ask("ann", "verses")
-    .ends_with("ok: step {step}, the lines on the stone, oldest first{resting}\n")
-}
 
 test "the stone rests when it's new and after a line, and its views say so" with scenarios {
   with_server(sample_words, flags(tick: "10ms", rest: 6), () => {
@@ -1457,9 +1353,6 @@ test "if only ticks follow a line, it makes just the words that weren't said to 
 
 // ## Watching
 
-// What arrives within a second, without being asked for.
-fn hear(connection: Str) -> Text { write_bytes(connection, "", 1s).bytes().utf8_lossy() }
-
 test "a watcher hears of each line and word once, in order, until they stop" with scenarios {
   with_server(ox_and_fox, () => {
     preview_an_ox()
@@ -1546,10 +1439,6 @@ test "no flood from a neighbor who adds no text changes what a write does" with 
     expect ask("bo", "write")
       == "  ox       step 19, spoke 2, by bo, ann\nok: step 19, carved \"oo\"\n"
   })
-}
-
-fn preview_numbers(name: Str, count: Int) {
-  _ = write_bytes(name, List.filled_by(count, i => "preview {i}\n").join(""), 1s)
 }
 
 test "a name keeps its last 250 previews" with scenarios {
