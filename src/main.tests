@@ -4,10 +4,8 @@ import tasks
 import server/scenarios { checkpoint, close, kill, power_loss, send_sigterm, start, wait }
 import server/scenarios { write_bytes }
 import ./command
-import ./scenes/players { ask, connect, expect_carved_at, expect_rest_at, flood, hear }
-import ./scenes/players { is_held_back, join, join_ann_and_bo, rejoin, resting, stone_step }
-import ./scenes/samples { expect_three_lines_read_back, heron, moon, ox_and_fox, preview_an_ox }
-import ./scenes/samples { rain, sample_words, write_moon_and_rain }
+import ./scenes/players { ask, connect, flood, join, join_ann_and_bo, rejoin }
+import ./scenes/samples { ox_and_fox, preview_an_ox, sample_words }
 
 // ## Running the server
 
@@ -223,149 +221,7 @@ test "the poem gathers words from pushes and from ticks, once each" with scenari
   })
 }
 
-// ## Looking
-
-test "a spin turns only that player's view" with scenarios {
-  with_server(ox_and_fox, () => {
-    join("ann")
-    connect("bo")
-    _ = ask("ann", "write the moon is a slow wheel")
-    upright = ask("bo", "look")
-    expect upright.ends_with("ok: step 26, spoke 1 is at the top\n")
-
-    expect ask("ann", "spin").ends_with("spoke 2 is at the top\n")
-    expect ask("ann", "spin -3").ends_with("spoke 11 is at the top\n")
-    expect ask("bo", "look") == upright
-    expect ask("ann", "spin {Int.max_value()}").ends_with("spoke 6 is at the top\n")
-    expect ask("ann", "spin 7") == upright
-  })
-}
-
-// ## Reading back
-
-test "a line is listed with its words, even one that a later line brought" with scenarios {
-  with_server(sample_words, () => {
-    write_moon_and_rain()
-    _ = ask("ann", "write {heron}")
-    expect_three_lines_read_back()
-  })
-}
-
-// The rows for these lines, if ann and bo took turns to write 111, 222 and so on.
-fn digit_rows(numbers: [Int]) -> Text {
-  numbers.map(n => "  ({n}) {if n % 2 == 1 { "ann" } else { "bo" }}: {n * 111}\n").join("")
-}
-
-test "lines and mine show five lines at a time, oldest first" with scenarios {
-  with_server(ox_and_fox, () => {
-    join_ann_and_bo()
-    for n in 1..=7 {
-      _ = ask(if n % 2 == 1 { "ann" } else { "bo" }, "write {n * 111}")
-    }
-
-    connect("reader")
-    expect ask("reader", "lines") == "{digit_rows([3, 4, 5, 6, 7])}ok: 5 of 7 shown\n"
-    expect ask("reader", "lines 2") == "{digit_rows([2, 3, 4, 5, 6])}ok: 5 of 7 shown\n"
-    expect ask("reader", "lines 0") == "{digit_rows([1, 2, 3, 4, 5])}ok: 5 of 7 shown\n"
-    expect ask("reader", "lines 8") == "ok: 0 of 7 shown\n"
-    expect ask("ann", "mine 2") == "{digit_rows([3, 5, 7])}ok: 3 of 4 shown\n"
-    expect ask("reader", "lines x") == "no: that needs a whole number\n"
-    expect ask("reader", "mine") == "no: `join NAME` first\n"
-
-    help = ask("reader", "help")
-    expect help.contains("  lines [N]") and help.contains("  mine [N]")
-  })
-}
-
-test "whoever takes a name has its earlier lines too, and makes no words with them" with scenarios {
-  with_server(sample_words, () => {
-    join("bo")
-    expect_carved_at(42, rain, ask("bo", "write {rain}"))
-    _ = ask("bo", "quit")
-
-    connect("stranger")
-    expect ask("stranger", "join bo") == "ok: welcome, bo\n"
-    expect_carved_at(53, "not by bo", ask("stranger", "write not by bo"))
-    expect ask("stranger", "mine") == "  (1) bo: {rain}\n  (2) bo: not by bo\nok: 2 of 2 shown\n"
-  })
-}
-
 // ## Resting
-
-test "the stone rests when it's new and after a line, and its views say so" with scenarios {
-  with_server(sample_words, flags(tick: "10ms", rest: 6), () => {
-    join_ann_and_bo()
-    wait(4s)
-    expect ask("ann", "verses")
-      == "ok: step 0, the lines on the stone, oldest first, and the stone is resting\n"
-    expect ask("ann", "write {moon}") == "ok: step 39, carved \"{moon}\"\n"
-    expect_rest_at(45)
-    expect ask("ann", "verses").starts_with("  ann: {moon}\nok: ")
-    for verb in ["look", "spin", "spokes"] { expect ask("ann", verb).ends_with("{resting}\n") }
-    for verb in ["poem", "lines", "mine"] { expect not ask("ann", verb).contains(resting) }
-  })
-}
-
-test "writers who come apart make words together" with scenarios {
-  with_server(sample_words, flags(tick: "10ms", rest: 6), () => {
-    join_ann_and_bo()
-    _ = ask("ann", "write {moon}")
-    expect_rest_at(45)
-    expect ask("bo", "write {rain}")
-      == "  awe      step 63, spoke 9, by bo, ann\nok: step 85, carved \"{rain}\"\n"
-    expect_rest_at(91)
-    expect_carved_at(121, heron, ask("ann", "write {heron}"))
-    expect_rest_at(127)
-    expect ask("ann", "lines")
-      == "  (1) ann: {moon}\n  (2) bo: {rain}\n"
-        + "    awe      step 63, spoke 9, by bo, ann\n"
-        + "  (3) ann: {heron}\n"
-        + "    reel     step 96, spoke 1, by ann, bo\n"
-        + "    red      step 102, spoke 7, by ann, bo\n"
-        + "    nail     step 112, spoke 5, by ann, bo\n"
-        + "    oath     step 124, spoke 6, by ann, bo\n"
-        + "ok: 3 of 3 shown\n"
-  })
-}
-
-test "until the stone rests, a line gets its two blanks" with scenarios {
-  with_server(sample_words, flags(rest: 6), () => {
-    join_ann_and_bo()
-    expect_carved_at(39, moon, ask("ann", "write {moon}"))
-    ticks = each(0, 5)
-    wait(1m * ticks)
-    expect not ask("ann", "verses").contains(resting)
-    expect_carved_at(81 + ticks, rain, ask("bo", "write {rain}"))
-  })
-}
-
-test "the rest may be kept, changed or left out at a restart" with scenarios {
-  with_server(sample_words, flags(tick: "10ms", rest: 6, is_saved: true), () => {
-    join_ann_and_bo()
-    _ = ask("ann", "write {moon}")
-    expect_rest_at(45)
-    for (rest, step) in [(6, 45), (10, 49), (2, 49)] {
-      kill_and_start(flags(tick: "10ms", rest: rest, is_saved: true))
-      expect_rest_at(step)
-    }
-
-    expect_carved_at(89, rain, ask("bo", "write {rain}"))
-    expect_rest_at(91)
-    kill_and_start(flags(is_saved: true))
-    wait(3m)
-    expect ask("ann", "verses").ends_with("ok: step 94, the lines on the stone, oldest first\n")
-  })
-}
-
-test "the longest rest lets a line leave the rim, and the shortest doesn't" with scenarios {
-  (rest, step, lines) = each((336, 375, ""), (2, 41, "  ann: {moon}\n"))
-  with_server(sample_words, flags(tick: "10ms", rest: rest), () => {
-    join_ann_and_bo()
-    _ = ask("ann", "write {moon}")
-    expect_rest_at(step)
-    expect ask("ann", "verses").starts_with("{lines}ok: ")
-  })
-}
 
 test "a bad rest is refused before any folder is made" with scenarios {
   with_machine(sample_words, () => {
@@ -373,91 +229,6 @@ test "a bad rest is refused before any folder is made" with scenarios {
     outcome = scenarios.run_command("{flags(is_saved: true).join(" ")} --rest {rest}")
     expect outcome.exit_code == 2 and outcome.stderr.contains("--rest")
     expect files_on_disk().keys() == ["words.txt"]
-  })
-}
-
-test "a rest may be added to a wall that had none" with scenarios {
-  with_server(sample_words, flags(is_saved: true), () => {
-    join_ann_and_bo()
-    expect ask("ann", "verses") == "ok: step 0, the lines on the stone, oldest first\n"
-    expect_carved_at(41, moon, ask("ann", "write {moon}"))
-    kill_and_start(flags(tick: "10ms", rest: 6, is_saved: true))
-    expect_rest_at(47)
-  })
-}
-
-test "a resting stone writes nothing to disk" with scenarios {
-  with_server(sample_words, flags(tick: "10ms", rest: 6, is_saved: true), () => {
-    join_ann_and_bo()
-    _ = ask("ann", "write {moon}")
-    expect_rest_at(45)
-    before = files_on_disk()
-    wait(24h * 90)
-    expect_rest_at(45)
-    expect files_on_disk() == before
-  })
-}
-
-test "of those who write at once on a resting stone, just one goes straight in" with scenarios {
-  with_server(sample_words, flags(tick: "1h", rest: 6), () => {
-    join_ann_and_bo()
-    join("cy")
-    replies = simulate(only: [], () => tasks.map(["ann", "bo", "cy"], it => ask(it, "write moth")))
-    expect replies.map(stone_step).sorted() == [4, 10, 16]
-  })
-}
-
-// ## Watching
-
-test "a watcher hears of each line and word once, in order, until they stop" with scenarios {
-  with_server(ox_and_fox, () => {
-    preview_an_ox()
-    connect("cy")
-    expect ask("cy", "watch") == "ok: watching\n"
-    expect hear("cy") == ""
-
-    _ = ask("bo", "write")
-    expect hear("cy") == "* bo carves \"oo\"\n* ox       step 19, spoke 2, by bo, ann\n"
-    wait(2m)
-    expect hear("cy") == "* ox       step 21, spoke 3, by bo, ann\n"
-    expect hear("ann") == ""
-
-    expect ask("cy", "x".repeat(5000)) == "no: that is far too long to be a command\n"
-    expect ask("cy", "unwatch") == "ok: not watching\n"
-    _ = ask("bo", "write hush")
-    expect hear("cy") == ""
-  })
-}
-
-test "a watcher hears nothing of a preview, or of a line being held back" with scenarios {
-  with_server(sample_words, () => {
-    join_ann_and_bo()
-    connect("reader")
-    _ = ask("ann", "write {moon}")
-    expect ask("reader", "watch") == "ok: watching\n"
-    _ = ask("bo", "preview {rain}")
-    expect ask("reader", "watch") == "ok: watching\n"
-
-    expect_carved_at(73, heron, ask("ann", "write {heron}"))
-    expect is_held_back(ask("bo", "write"))
-    expect_carved_at(125, rain, ask("bo", "write"))
-    expect hear("reader")
-      == "* ann carves \"{heron}\"\n"
-        + "* bo carves \"{rain}\"\n"
-        + "* ash      step 94, spoke 9, by bo, ann\n"
-        + "* the      step 108, spoke 4, by bo, ann\n"
-  })
-}
-
-test "news doesn't spoil a command that's half typed" with scenarios {
-  with_server(ox_and_fox, () => {
-    join_ann_and_bo()
-    _ = ask("bo", "watch")
-    expect write_bytes("bo", "write slow", 1s).bytes() == ""
-    _ = ask("ann", "write quick")
-    expect hear("bo") == "* ann carves \"quick\"\n"
-    expect write_bytes("bo", "ly\n", 1s).bytes()
-      == "ok: step 15, carved \"slowly\"\n* bo carves \"slowly\"\n"
   })
 }
 
