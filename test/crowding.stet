@@ -5,9 +5,9 @@ import ./hoarders { hoard, save_long_list, write_a_long_poem }
 fn outlast(previews_each: Size, stays: Bool) {
   server = harness.start(tick: "1h", memory: "18M")
   var crowd = Crowd {}
-  here = hoard(edit crowd, previews_each, stays)
+  hoarded = hoard(edit crowd, max_names: 10_000, previews_each, stays: stays)
   write_a_long_poem(edit crowd)
-  for client in here { _ = ask(client, "quit") }
+  for client in hoarded.here { _ = ask(client, "quit") }
   harness.stop(server)
 }
 

@@ -5,12 +5,19 @@ import io
 import net
 import settings
 import sockets
+import tasks
 import unix
 
 pub const sample_words: [u8] = embed "../words.txt"
 pub const moon = "the moon is a slow wheel over the water"
 pub const rain = "and the rain read it aloud to the stones"
 pub const heron = "a heron stands in the shallows"
+pub const resting = ", and the stone is resting\n"
+
+// With these in the list, a stone full of a's has a word nearly everywhere that one can be.
+pub const runs_of_a: List<Text> = List.filled_by(7, i => "a".repeat(i + 1))
+
+pub fn save_words(words: [Text]) { io.save("words.txt", words.join("\n")) }
 
 fn server_port() -> net.Port { settings.port("PORT") else panic("PORT isn't set") }
 
@@ -71,6 +78,14 @@ pub fn ask(client: net.Conn, line: Str) -> Text {
 
 pub fn expect_carved(reply: Str, step: Int) {
   if not reply.contains("ok: step {step}, carved") { panic("not carved at step {step}: {reply}") }
+}
+
+pub fn wait_for_rest(client: net.Conn, time_limit: Duration = 10s) {
+  began = Clock.monotonic()
+  while not ask(client, "verses").ends_with(resting) {
+    if Clock.monotonic() - began > time_limit { panic("the stone didn't come to rest") }
+    _ = tasks.sleep(10ms)
+  }
 }
 
 pub fn join(name: Str) -> net.Conn { greet(net.connect("127.0.0.1", server_port()), name) }

@@ -1,36 +1,42 @@
 // Ways to fill the built server's memory with previews, and then with lines that are held back.
-import io
 import net
-import tasks
-import ./harness { Crowd, ask, heron, moon, rain, try_ask }
+import ./harness { Crowd, ask, heron, moon, rain, try_ask, wait_for_rest }
 
-fn wait_for_rest(client: net.Conn) {
-  for _ in 0..1000 {
-    if ask(client, "verses").ends_with("resting\n") { return }
-    _ = tasks.sleep(10ms)
-  }
+// Words that no line makes. They take up much of the memory, so that the rest fills sooner.
+pub fn filler_words(count: Size) -> List<Text> { List.filled_by(count, i => "b{i}") }
 
-  panic("the stone didn't come to rest")
-}
+const no_room = "no: the wall has no room for a preview, but you may still `write`\n"
 
 // Returns false once a preview is refused.
 fn preview_numbers(client: net.Conn, count: Size, width: Size) -> Bool {
   for number in 0..count {
     reply = try_ask(client, "preview {number.zero_pad(width)}") else panic("the server hung up")
-    if reply.starts_with("no: the wall has no room for a preview") { return false }
+    if reply == no_room { return false }
     if not reply.starts_with("ok: ") { panic("a preview was refused: {reply}") }
   }
 
   true
 }
 
-// n0, n1 and so on come in turn until one is refused. Returns how many came before that one.
-fn fill_with_previews(edit crowd: Crowd, count: Size, width: Size) -> Size {
-  for number in 0..1100 {
+pub data Hoarders {
+  count: Size,           // how many came before the one who was refused
+  here: List<net.Conn>,  // those who have stayed
+}
+
+// n0, n1 and so on come in turn until a preview is refused, which has to be within `max_names`.
+pub fn hoard(
+  edit crowd: Crowd,
+  max_names: Size,
+  previews_each: Size,
+  width: Size = 60,
+  stays: Bool = false,
+) -> Hoarders {
+  var here = List<net.Conn>()
+  for number in 0..max_names {
     client = crowd.join("n{number}")
-    has_room = preview_numbers(client, count, width)
-    _ = ask(client, "quit")
-    if not has_room { return number }
+    has_room = preview_numbers(client, previews_each, width)
+    if stays { here.push(client) } else { _ = ask(client, "quit") }
+    if not has_room { return Hoarders { count: number, here } }
   }
 
   panic("the memory should have filled up")
@@ -58,7 +64,7 @@ pub fn hoarders_come_back(memory: Setting, folder: Str?) {
   wait_for_rest(ann)
   _ = ask(ann, "quit")
 
-  count = fill_with_previews(edit crowd, count: 251, width: 1)
+  count = hoard(edit crowd, max_names: 1100, previews_each: 251, width: 1).count
   for number in 0..min(count, 300) {
     client = crowd.join("n{number}")
     have_lines_held_back(client)
@@ -83,7 +89,7 @@ pub fn newcomers_stay(memory: Setting, newcomers: Size) {
   wait_for_rest(ann)
 
   for number in 0..=10_000 { crowd.visit("n{number}", "preview x") }
-  _ = fill_with_previews(edit crowd, count: 249, width: 60)
+  _ = hoard(edit crowd, max_names: 1100, previews_each: 249)
   for number in 0..newcomers {
     here.push(crowd.join("m{number}"))
     have_lines_held_back(here[number])
@@ -95,23 +101,8 @@ pub fn newcomers_stay(memory: Setting, newcomers: Size) {
   harness.stop(server)
 }
 
-// The list takes up much of 18 MB, so that the rest fills sooner.
 pub fn save_long_list() {
-  runs = List.filled_by(7, i => "a".repeat(i + 1))
-  io.save("words.txt", (runs + List.filled_by(140_000, i => "b{i}")).join("\n"))
-}
-
-// They come in turn until a preview is refused. Returns those who have stayed.
-pub fn hoard(edit crowd: Crowd, previews_each: Size, stays: Bool) -> List<net.Conn> {
-  var here = List<net.Conn>()
-  for number in 0..10_000 {
-    client = crowd.join("n{number}")
-    has_room = preview_numbers(client, previews_each, width: 60)
-    if stays { here.push(client) } else { _ = ask(client, "quit") }
-    if not has_room { return here }
-  }
-
-  panic("the memory should have filled up")
+  harness.save_words(harness.runs_of_a + filler_words(140_000))
 }
 
 // With that list and no previews, 18 MB has room for the words of these lines and a few more.

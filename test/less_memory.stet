@@ -8,7 +8,7 @@ fn main() {
 
   server = harness.start(tick: "1h", memory: "21M", folder: "wall")
   var crowd = Crowd {}
-  _ = hoard(edit crowd, previews_each: 250, stays: true)
+  _ = hoard(edit crowd, max_names: 10_000, previews_each: 250, stays: true)
   harness.kill(server)
 
   restarted = harness.start(tick: "1h", memory: "18M", folder: "wall")

@@ -1,5 +1,4 @@
 // Gives the built server too little memory for a full poem, and fills it.
-import io
 import net
 import tasks
 import ./harness { ask, try_ask }
@@ -31,6 +30,6 @@ fn poem_outlasts_full_memory() {
 }
 
 fn main() {
-  io.save("words.txt", List.filled_by(7, i => "a".repeat(i + 1)).join("\n"))
+  harness.save_words(harness.runs_of_a)
   poem_outlasts_full_memory()
 }

@@ -1,13 +1,9 @@
 // Tries the built server, for what a simulation can't show: real sockets, speed and memory.
-import io
 import net
 import ./harness { ask, try_ask }
 
-// Half a million words, among them every run of a's. So a stone full of a's has a word nearly
-// everywhere that one can be.
-fn largest_word_list() -> Text {
-  runs = List.filled_by(7, i => "a".repeat(i + 1))
-  (runs + List.filled_by(500_000, i => (i * 7919).to_radix(36, 1))).join("\n")
+fn largest_word_list() -> List<Text> {
+  harness.runs_of_a + List.filled_by(500_000, i => (i * 7919).to_radix(36, 1))
 }
 
 fn word_lines(reply: Str) -> List<Text> {
@@ -42,7 +38,7 @@ fn write_on_a_busy_wall(writers: [net.Conn]) {
 }
 
 fn main() {
-  io.save("words.txt", largest_word_list())
+  harness.save_words(largest_word_list())
   server = harness.start(tick: "1h", memory: "1G")
 
   var clients = List<net.Conn>()

@@ -111,7 +111,7 @@ fn restart_full_poem() {
     panic("the poem should have filled up")
   }
 
-  // These are saved in batches as they leave, which mustn't spoil the shutdown.
+  // These are still here at the shutdown, which has to be clean all the same.
   var crowd = List<net.Conn>()
   for i in 0..250 { crowd.push(harness.join("guest{i}")) }
   harness.stop(restarted)
@@ -121,19 +121,14 @@ fn restart_full_poem() {
 fn rest_full_wall() {
   server = harness.start(tick: "1ms", memory: "256M", folder: "full", rest: 336)
   writer = harness.join("ann")
-  ending = ", and the stone is resting\n"
-  began = Clock.monotonic()
-  while not ask(writer, "verses").ends_with(ending) {
-    if Clock.monotonic() - began > 1m { panic("the stone didn't come to rest") }
-    _ = tasks.sleep(10ms)
-  }
+  harness.wait_for_rest(writer, time_limit: 1m)
 
   step = 100 * 62 + 336
   _ = ask(writer, "preview {"a".repeat(60)}")
   _ = tasks.sleep(100ms)
   for verb in ["look", "spin", "verses", "spokes"] {
     reply = ask(writer, verb)
-    if number_after("ok: step ", reply) != step or not reply.ends_with(ending) {
+    if number_after("ok: step ", reply) != step or not reply.ends_with(harness.resting) {
       panic("the stone isn't resting at step {step}: {reply}")
     }
   }
@@ -146,7 +141,7 @@ fn rest_full_wall() {
 }
 
 fn main() {
-  io.save("words.txt", List.filled_by(7, i => "a".repeat(i + 1)).join("\n"))
+  harness.save_words(harness.runs_of_a)
   for after in [5ms, 37ms, 120ms, 260ms, 400ms] { kill_during_play(after) }
   restart_full_poem()
   rest_full_wall()
