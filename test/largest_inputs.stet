@@ -1,4 +1,4 @@
-// Tries the built server, for what a simulation can't show: real sockets, speed and memory.
+// Gives the built server a huge word list, a hundred players and the lines that make most words.
 import net
 import ./harness { ask, try_ask }
 

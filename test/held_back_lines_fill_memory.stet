@@ -1,4 +1,5 @@
-// A small form of slow/held_back.stet.
+// Lines that are held back bring previews that can't be refused, and those mustn't lock writers
+// out. This is a small form of the script of the same name in slow/.
 import ./harness
 import ./hoarders
 

@@ -1,4 +1,4 @@
-// Fills the built server's memory with previews, from many addresses.
+// Fills the built server's memory with previews until one is refused. A write then makes room.
 import ./harness { Crowd, ask }
 import ./hoarders
 
