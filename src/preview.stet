@@ -108,27 +108,50 @@ pub spec fn comes_to_rest(future: [Letter?], end: Size, rest: Rest?) -> Bool {
   }
 }
 
-pub data Forecast {
+pub data Preview {
+  booking: Booking,
   words: List<Word>,    // every word that the verse would make on its way to the rim
-  resting_step: Size?,  // where ticks alone would then leave the stone
+  has_deadline: Bool,   // Ticks can take the stone past its place.
+  waiting_count: Size,  // the words that would still be on their way when the stone rests
 }
 
-// It's played out on a copy of the stone.
-pub fn forecast(disk: Stone, list: Dictionary, rest: Rest?, verse: Verse, start: Size) -> Forecast {
-  claim foretells(result.words, disk.tape, list, verse, start)
-  claim (result.resting_step is none) == (rest is none)
+// Finds the verse a place, and plays it out there on a copy of the stone.
+pub fn forecast(
+  disk: Stone,
+  list: Dictionary,
+  rest: Rest?,
+  verse: Verse,
+  is_warning: Bool,
+) -> Preview {
+  claim result.booking == book(disk, rest, is_warning)
+  claim foretells(result.words, disk.tape, list, verse, result.booking.start())
+
+  // It has a deadline unless its place is where the stone rests.
+  claim result.has_deadline == not stone.rests_at(disk.tape, result.booking.start(), rest)
+
+  // **The words that must wait** are those beyond the step where ticks alone would leave the stone.
+  claim if rest is none { result.waiting_count == 0 }
   claim every future: List<Letter?> {
-    if goes_in_next(future, disk.tape, verse, start)
-        and comes_to_rest(future, start + verse.line.size, rest) {
-      result.resting_step == future.size
+    if goes_in_next(future, disk.tape, verse, result.booking.start())
+        and comes_to_rest(future, result.booking.start() + verse.line.size, rest) {
+      result.waiting_count == result.words.count(word => word.step > future.size)
     }
   }
 
+  booking = book(disk, rest, is_warning)
+  start = booking.start()
   var trial = copy disk
-  var words = motion.carve(edit trial, list, verse, start)
+  var found = motion.carve(edit trial, list, verse, start)
   resting_step: Size? = trial.ticks_until_rest(rest).map(ticks => trial.steps + ticks)
+  prove every future: List<Letter?> {
+    if goes_in_next(future, disk.tape, verse, start)
+        and comes_to_rest(future, start + verse.line.size, rest) {
+      resting_step == future.size
+    }
+  }
+
   later = motion.creep(edit trial, list, trial.steps + stone.slot_count)
-  words.append(later)
+  found.append(later)
 
   prove every future: List<Letter?> {
     if goes_in_next(future, disk.tape, verse, start) {
@@ -144,10 +167,14 @@ pub fn forecast(disk: Stone, list: Dictionary, rest: Rest?, verse: Verse, start:
     }
   }
 
-  Forecast { words: words.filter(word => is_made_by(word, verse, start)), resting_step }
+  words = found.filter(word => is_made_by(word, verse, start))
+  waiting_count = if resting_step is some(step) { words.count(word => word.step > step) } else { 0 }
+  has_deadline = disk.ticks_until_rest(rest) != start - disk.steps
+  Preview { booking, words, has_deadline, waiting_count }
 }
 
-// Once the line has left the rim, its words in the whole harvest are the very list that was shown.
+// At any time, the line's words in the whole harvest are just those that were shown with a step
+// that has come. Once it has left the rim, they're the very list that was shown.
 pub proof fn preview_comes_true(
   shown: [Word],
   harvested: [Word],
@@ -159,31 +186,12 @@ pub proof fn preview_comes_true(
 ) {
   require foretells(shown, before, list, verse, start), goes_in_next(future, before, verse, start)
   require harvest.is_harvest(harvested, future, list, 0, future.size)
-  require start + verse.line.size + stone.slot_count <= future.size
-  claim harvested.filter(word => is_made_by(word, verse, start)) == shown
 
-  harvest.order_is_unique(harvested.filter(word => is_made_by(word, verse, start)), shown)
-}
+  spec made = harvested.filter(word => is_made_by(word, verse, start))
+  claim made == shown.filter(word => word.step <= future.size)
+  claim if start + verse.line.size + stone.slot_count <= future.size { made == shown }
 
-// At any time before then, they're just those that were shown with a step that has come.
-pub proof fn preview_comes_true_so_far(
-  shown: [Word],
-  harvested: [Word],
-  before: [Letter?],
-  future: [Letter?],
-  list: Dictionary,
-  verse: Verse,
-  start: Size,
-) {
-  require foretells(shown, before, list, verse, start), goes_in_next(future, before, verse, start)
-  require harvest.is_harvest(harvested, future, list, 0, future.size)
-  claim harvested.filter(word => is_made_by(word, verse, start))
-    == shown.filter(word => word.step <= future.size)
-
-  harvest.order_is_unique(
-    harvested.filter(word => is_made_by(word, verse, start)),
-    shown.filter(word => word.step <= future.size),
-  )
+  harvest.order_is_unique(made, shown.filter(word => word.step <= future.size))
 }
 
 proof fn futures_agree(

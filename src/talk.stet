@@ -7,12 +7,12 @@ import ./archive { Archive }
 import ./command { Command }
 import ./keeper
 import ./picture
-import ./preview { ticks_to_decide }
+import ./preview { Preview, ticks_to_decide }
 import ./refusal { Refusal }
 import ./stone { Spoke, spoke_count }
 import ./verse { Author, Line, Verse }
 import ./view
-import ./wall { Preview, Push, Wall }
+import ./wall { Push, Wall }
 import ./writers
 
 const max_line_size = 1024

@@ -7,7 +7,7 @@ import ./harvest { Word, harvests_join, is_harvest }
 import ./motion
 import ./news { News }
 import ./poem { Poem }
-import ./preview { Booking, Forecast }
+import ./preview { Preview }
 import ./stone { Letter, Rest, Stone }
 import ./verse { Author, Verse }
 import ./writers { Crowded, Shortage, Writers }
@@ -192,43 +192,19 @@ pub fn Wall.tick(edit self, edit tx: Tx) {
   if not words.is_empty() { tx.wake_all(news_added) }
 }
 
-pub data Preview {
-  booking: Booking,
-  words: List<Word>,
-  has_deadline: Bool,   // Ticks can take the stone past its place.
-  waiting_count: Size,  // the words that would still be on their way when the stone rests
-}
-
 pub fn Wall.preview(edit self, verse: Verse, is_warning: Bool = false) -> Preview {
+  // It's the forecast for the stone as it is, and its place is kept.
+  claim result == preview.forecast(@stone, @list.value, @rest, verse, is_warning)
   claim result.booking.made_at == @stone.steps and @writers.booking(verse) == result.booking
   claim result.booking.is_warning == is_warning
-  claim result.booking == preview.book(@stone, @rest, is_warning)
-  claim preview.foretells(result.words, @stone.tape, @list.value, verse, result.booking.start())
   claim identical(@shown, (old @shown).with_entry(verse, result))
-
-  // It has a deadline unless its place is where the stone rests.
-  claim result.has_deadline == not stone.rests_at(@stone.tape, result.booking.start(), @rest)
-
-  // **The words that must wait** are those beyond the step where ticks alone would leave the stone.
-  claim if @rest is none { result.waiting_count == 0 }
-  claim every future: List<Letter?> {
-    if preview.goes_in_next(future, @stone.tape, verse, result.booking.start())
-        and preview.comes_to_rest(future, result.booking.start() + verse.line.size, @rest) {
-      result.waiting_count == result.words.count(word => word.step > future.size)
-    }
-  }
 
   // **A preview changes nothing for anyone else.**
   claim identical(self, Wall { ..old self, writers: @writers, shown: @shown })
   claim @writers.spares_others(old @writers, verse.author)
 
-  booking = preview.book(@stone, @rest, is_warning)
-  Forecast { words, resting_step } =
-    preview.forecast(@stone, @list.value, @rest, verse, booking.start())
-  waiting_count = if resting_step is some(step) { words.count(word => word.step > step) } else { 0 }
-  has_deadline = @stone.ticks_until_rest(@rest) != booking.start() - @stone.steps
-  seen = Preview { booking, words, has_deadline, waiting_count }
-  @writers.book(verse, booking)
+  seen = preview.forecast(@stone, @list.value, @rest, verse, is_warning)
+  @writers.book(verse, seen.booking)
   @shown = proof_only(@shown.with_entry(verse, seen))
   seen
 }
