@@ -1,4 +1,6 @@
 // The state that all connections share, and the rules by which it changes.
+part write_rules
+
 import shared_state { Tx, Visitor }
 import tasks
 import ./archive { Archive, Carving }
@@ -220,91 +222,31 @@ pub data Push {
 // Once someone else has added text after that, it's carved anyway.
 pub type Outcome = carved(Push) | out_of_date(Preview) | maybe_forgotten(Preview)
 
+// write_rules.stet spells out the claims.
 pub fn Wall.write(edit self, edit tx: Tx, verse: Verse) -> Outcome {
-  // **Previews come true.** If this author was ever shown a preview of this line, and nobody else
-  // has added text since, then it's only carved where it makes just the words of the latest one.
-  claim if result is :carved(_)
-      and (old @shown).get(verse) is some(seen)
-      and not stone.has_rival(old @stone.tape, verse.author, seen.booking.made_at) {
-    @stone.steps == seen.booking.start() + verse.line.size
-      and preview.foretells(seen.words, old @stone.tape, @list.value, verse, seen.booking.start())
-  }
+  // When it's held back.
+  claim is_held_back_for_cause(old self, verse, result)
+  claim is_never_kept_out(old self, verse, result)
 
-  // **Nobody can keep a line out.** If its latest preview came with being held back, then it's
-  // never out of date because of someone else's text. Only losing that preview can hold it back
-  // then.
-  claim if (old @shown).get(verse) is some(seen)
-      and seen.booking.is_warning
-      and stone.has_rival(old @stone.tape, verse.author, seen.booking.made_at) {
-    result is :carved(_)
-      or (result is :maybe_forgotten(_) and (old @writers).booking(verse) is none)
-  }
+  // Where a carved line goes.
+  claim if result is :carved(_) { is_in_its_place(old self, self, verse) }
+  claim if result is :carved(_) { keeps_to_its_preview(old self, self, verse) }
+  claim if result is :carved(_) { goes_straight_in_at_rest(old self, self, verse) }
 
-  // A line takes no other line's preview, or warning, from anyone who is here.
-  claim if result is :carved(_) { @writers.keeps_those_here(old @writers, changed: verse) }
-
-  claim match result {
-    :carved(_) => identical(@shown, (old @shown).without(verse))
-    :out_of_date(fresh) | :maybe_forgotten(fresh) =>
-      identical(@shown, (old @shown).with_entry(verse, fresh))
-  }
-
-  // A carved line goes in whole, and its writer is told of its own words that lined up meanwhile.
-  claim if result is :carved(push) {
-    spec start = @stone.steps - verse.line.size
-    spec found = @poem.added[old @poem.word_count..]
-    motion.is_carved(@stone.tape, old @stone.tape, verse, start)
-      and push.own_words == found.filter(word => preview.is_made_by(word, verse, start))
-      and push.own_words.size + push.older_word_count == found.size
-  }
-
-  // It's archived once, with the next number and the place where it went in.
+  // What else comes of carving it. It takes no other line's preview from anyone who is here.
+  claim if result is :carved(push) { is_true_report(push, old self, self, verse) }
+  claim if result is :carved(_) { is_archived_once(old self, self, verse) }
   claim if result is :carved(_) {
-    @archive.added.size == old @archive.count + 1
-      and @archive.added[..old @archive.count] == old @archive.added
-      and @archive.added[old @archive.count].verse == verse
-      and @archive.added[old @archive.count].start == @stone.steps - verse.line.size
+    @writers.keeps_those_here(old @writers, changed: verse)
+      and identical(@shown, (old @shown).without(verse))
   }
 
-  // A fresh preview keeps its place, so the writer can go ahead, and is the line's warning.
+  // A line that's held back gets a preview like any other, as its warning. Nothing else changes.
   claim if result is :out_of_date(fresh) | :maybe_forgotten(fresh) {
-    @writers.booking(verse) == fresh.booking
-      and fresh.booking.holds(@stone)
-      and fresh.booking.is_warning
-  }
-
-  // All that's claimed of a preview holds of a fresh one too.
-  claim if result is :out_of_date(fresh) | :maybe_forgotten(fresh) { Wall.preview returned fresh }
-
-  spec kept = (old @writers).booking(verse)
-  spec lost_its_place = kept is some(booked)
-    and booked.is_warning
-    and stone.has_rival(old @stone.tape, verse.author, booked.made_at)
-  claim if result is :carved(push) { push.was_overtaken == lost_its_place }
-  claim (result is :out_of_date(_))
-    == (kept is some(booked) and not booked.holds(old @stone) and not lost_its_place)
-  claim (result is :maybe_forgotten(_))
-    == (kept is none and (old @writers).may_have_forgotten(verse.author, old @stone))
-  claim if result is not :carved(_) {
-    identical(self, Wall { ..old self, writers: @writers, shown: @shown })
+    Wall.preview returned fresh
+      and is_kept_as_a_warning(fresh, old self, self, verse)
+      and identical(self, Wall { ..old self, writers: @writers, shown: @shown })
       and @writers.spares_others(old @writers, verse.author)
-  }
-
-  claim if (kept is none or lost_its_place) and result is :carved(_) {
-    spec blanks = if (old self).is_resting() { 0 } else { 2 }
-    motion.is_carved(@stone.tape, old @stone.tape, verse, old @stone.steps + blanks)
-  }
-
-  // Any other previewed line goes in just as its preview supposed, after the tape as it was then.
-  claim if kept is some(booked) and not lost_its_place and result is :carved(_) {
-    preview.goes_in_next(@stone.tape, (old @stone.tape)[..booked.made_at], verse, booked.start())
-  }
-
-  // **A line goes straight in on a resting stone,** unless an earlier run booked its place.
-  claim if result is :carved(_)
-      and (old self).is_resting()
-      and (kept is none or lost_its_place or (old @shown).get(verse) is not none) {
-    @stone.steps == old @stone.steps + verse.line.size
   }
 
   was_overtaken = @writers.is_overtaken(verse, @stone)
