@@ -2,13 +2,13 @@
 part harvest_rules
 
 import ./dictionary { Dictionary }
-import ./stone { Letter, Spoke, Stone, Turn, turn_count }
+import ./stone { Letter, Spoke, Stone, Turn, in_slot, slot_at, spoke_count, turn_count }
 
 // A word, and when and where it lay. Its first letter was on `turn`, and the rest followed outward.
 pub data Word { step: Size, spoke: Spoke, turn: Turn, letters: List<Letter> }
 
 // The step at which the word's first letter went in. That's its newest, being nearest the hub.
-pub fn Word.entry_step(self) -> Int { @step - stone.slot_at(@spoke, @turn) }
+pub fn Word.entry_step(self) -> Int { @step - slot_at(@spoke, @turn) }
 
 fn spelling(letters: [Letter]) -> List<u8> { letters.map(letter => letter.glyph) }
 
@@ -19,15 +19,15 @@ fn has_two_authors(letters: [Letter]) -> Bool {
 }
 
 // The words that begin where a spoke crosses a turn, shortest first.
-fn words_from(disk: Stone, list: Dictionary, spoke: Spoke, turn: Turn) -> List<Word> {
+fn words_from(stone: Stone, list: Dictionary, spoke: Spoke, turn: Turn) -> List<Word> {
   claim every word in result {
-    (word.step, word.spoke, word.turn) == (disk.steps, spoke, turn)
-      and is_harvestable(word, disk.tape, list)
+    (word.step, word.spoke, word.turn) == (stone.steps, spoke, turn)
+      and is_harvestable(word, stone.tape, list)
   }
 
   claim every word: Word {
-    if (word.step, word.spoke, word.turn) == (disk.steps, spoke, turn)
-        and is_harvestable(word, disk.tape, list) {
+    if (word.step, word.spoke, word.turn) == (stone.steps, spoke, turn)
+        and is_harvestable(word, stone.tape, list) {
       result.has(word)
     }
   }
@@ -37,26 +37,26 @@ fn words_from(disk: Stone, list: Dictionary, spoke: Spoke, turn: Turn) -> List<W
   var words = List<Word>(), letters = List<Letter>()
   for outer in turn..turn_count {
     invariant letters.size == outer - turn
-    invariant lay_on_spoke(Word { step: disk.steps, spoke, turn, letters }, disk.tape)
+    invariant lay_on_spoke(Word { step: stone.steps, spoke, turn, letters }, stone.tape)
     invariant is_in_order(words)
     invariant every word in words {
-      (word.step, word.spoke, word.turn) == (disk.steps, spoke, turn)
+      (word.step, word.spoke, word.turn) == (stone.steps, spoke, turn)
         and word.letters.size <= letters.size
-        and is_harvestable(word, disk.tape, list)
+        and is_harvestable(word, stone.tape, list)
     }
 
     invariant every word: Word {
-      if (word.step, word.spoke, word.turn) == (disk.steps, spoke, turn)
+      if (word.step, word.spoke, word.turn) == (stone.steps, spoke, turn)
           and word.letters.size <= letters.size
-          and is_harvestable(word, disk.tape, list) {
+          and is_harvestable(word, stone.tape, list) {
         words.has(word)
       }
     }
 
-    letter = disk.at(spoke, outer) else break
+    letter = stone.at(spoke, outer) else break
     letters.push(letter)
     if has_two_authors(letters) and list.words.has(spelling(letters)) {
-      words.push(Word { step: disk.steps, spoke, turn, letters })
+      words.push(Word { step: stone.steps, spoke, turn, letters })
     }
   }
 
@@ -64,28 +64,28 @@ fn words_from(disk: Stone, list: Dictionary, spoke: Spoke, turn: Turn) -> List<W
 }
 
 // The words that lie on the stone now, spoke by spoke and from hub to rim.
-pub fn find_words(disk: Stone, list: Dictionary) -> List<Word> {
-  claim is_harvest(result, disk.tape, list, disk.steps - 1, disk.steps)
+pub fn find_words(stone: Stone, list: Dictionary) -> List<Word> {
+  claim is_harvest(result, stone.tape, list, stone.steps - 1, stone.steps)
 
   var words = List<Word>()
-  for spoke in 0..stone.spoke_count {
+  for spoke in 0..spoke_count {
     invariant is_in_order(words)
 
     for turn in 0..turn_count {
       invariant every word in words {
-        word.step == disk.steps
+        word.step == stone.steps
           and (word.spoke < spoke or (word.spoke == spoke and word.turn < turn))
       }
 
       invariant every word: Word {
-        if word.step == disk.steps
+        if word.step == stone.steps
             and (word.spoke < spoke or (word.spoke == spoke and word.turn < turn))
-            and is_harvestable(word, disk.tape, list) {
+            and is_harvestable(word, stone.tape, list) {
           words.has(word)
         }
       }
 
-      words.append(words_from(disk, list, spoke, turn))
+      words.append(words_from(stone, list, spoke, turn))
     }
   }
 

@@ -1,15 +1,17 @@
+import ./stone { slot_count }
+
 // Makes a stone with `glyphs` on one spoke from the hub outward, and nothing else. Each letter's
 // author is named by the letter in the same place of `authors`.
 fn stone_with(spoke: Spoke, glyphs: Str, authors: Str) -> Stone {
-  var slots: List<Letter?> = List.filled(stone.slot_count, none)
+  var slots: List<Letter?> = List.filled(slot_count, none)
   for turn, glyph in glyphs.bytes {
     if glyph == ' ' { continue }
-    slots[stone.slot_at(spoke, turn)] = Letter { glyph, author: authors[turn..turn + 1] }
+    slots[slot_at(spoke, turn)] = Letter { glyph, author: authors[turn..turn + 1] }
   }
 
-  var disk = Stone.new()
-  for slot in reverse slots { disk.feed(slot) }
-  disk
+  var stone = Stone.new()
+  for slot in reverse slots { stone.feed(slot) }
+  stone
 }
 
 fn found(glyphs: Str, authors: Str) -> List<Text> {

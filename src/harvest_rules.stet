@@ -4,7 +4,7 @@ part of harvest
 // At its step, each of the word's letters was on its spoke, one turn further out than the last.
 pub spec fn lay_on_spoke(word: Word, tape: [Letter?]) -> Bool {
   word.turn + word.letters.size <= turn_count and every i in 0..word.letters.size {
-    stone.in_slot(tape, word.step, stone.slot_at(word.spoke, word.turn + i)) == word.letters[i]
+    in_slot(tape, word.step, slot_at(word.spoke, word.turn + i)) == word.letters[i]
   }
 }
 

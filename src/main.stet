@@ -1,6 +1,6 @@
 // spiral --listen HOST:PORT --words FILE [--tick 5s] [--rest N] [--data FOLDER]
 //
-// A poetry wall on a turning disk. README.md describes the game and its commands.
+// A poetry wall on a turning stone. README.md describes the game and its commands.
 
 import cli
 import io

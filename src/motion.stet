@@ -2,7 +2,7 @@
 // so a word that lines up partway through a push isn't missed.
 import ./dictionary { Dictionary }
 import ./harvest { Word, harvests_join, is_harvest }
-import ./stone { Letter, Stone }
+import ./stone { Letter, Stone, letter_of }
 import ./verse { Verse }
 
 // `tape` is `before`, then blanks up to `start`, and then the verse with nothing in between.
@@ -20,25 +20,26 @@ pub spec fn is_carved(tape: [Letter?], before: [Letter?], verse: Verse, start: I
     }
 }
 
-fn step(edit disk: Stone, list: Dictionary, take letter: Letter?) -> List<Word> {
-  claim disk.tape == old disk.tape + [letter]
-  claim is_harvest(result, disk.tape, list, old disk.steps, disk.steps)
+fn step(edit stone: Stone, list: Dictionary, take letter: Letter?) -> List<Word> {
+  claim stone.tape == old stone.tape + [letter]
+  claim is_harvest(result, stone.tape, list, old stone.steps, stone.steps)
 
-  disk.feed(letter)
-  harvest.find_words(disk, list)
+  stone.feed(letter)
+  harvest.find_words(stone, list)
 }
 
 // Feeds in blanks until the stone has taken `steps` steps in all. Returns the words that lined up.
-pub fn creep(edit disk: Stone, list: Dictionary, steps: Size) -> List<Word> {
-  claim disk.steps == max(old disk.steps, steps) and disk.tape[..old disk.steps] == old disk.tape
-  claim every index in old disk.steps..disk.steps { disk.tape[index] is none }
-  claim is_harvest(result, disk.tape, list, old disk.steps, disk.steps)
+pub fn creep(edit stone: Stone, list: Dictionary, steps: Size) -> List<Word> {
+  claim stone.steps == max(old stone.steps, steps)
+    and stone.tape[..old stone.steps] == old stone.tape
+  claim every index in old stone.steps..stone.steps { stone.tape[index] is none }
+  claim is_harvest(result, stone.tape, list, old stone.steps, stone.steps)
 
   var words = List<Word>()
-  while disk.steps < steps {
-    spec before = disk.tape
-    found = step(edit disk, list, none)
-    proof harvests_join(words, found, before, disk.tape, list, old disk.steps)
+  while stone.steps < steps {
+    spec before = stone.tape
+    found = step(edit stone, list, none)
+    proof harvests_join(words, found, before, stone.tape, list, old stone.steps)
     words.append(found)
   }
 
@@ -46,14 +47,14 @@ pub fn creep(edit disk: Stone, list: Dictionary, steps: Size) -> List<Word> {
 }
 
 // Feeds in a verse once the stone has taken `start` steps. Returns the words that lined up.
-pub fn carve(edit disk: Stone, list: Dictionary, verse: Verse, start: Size) -> List<Word> {
-  require disk.steps <= start
-  claim is_carved(disk.tape, old disk.tape, verse, start)
-  claim is_harvest(result, disk.tape, list, old disk.steps, disk.steps)
+pub fn carve(edit stone: Stone, list: Dictionary, verse: Verse, start: Size) -> List<Word> {
+  require stone.steps <= start
+  claim is_carved(stone.tape, old stone.tape, verse, start)
+  claim is_harvest(result, stone.tape, list, old stone.steps, stone.steps)
 
-  var words = creep(edit disk, list, start)
+  var words = creep(edit stone, list, start)
   for index in 0..verse.line.size {
-    found = step(edit disk, list, stone.letter_of(verse, index))
+    found = step(edit stone, list, letter_of(verse, index))
     words.append(found)
   }
 

@@ -1,6 +1,6 @@
-// Draws the disk. The text reads clockwise as it winds in, so it creeps counterclockwise.
+// Draws the stone. The text reads clockwise as it winds in, so it creeps counterclockwise.
 import math { tau }
-import ./stone { Letter, Spoke, Stone, spoke_count, turn_count }
+import ./stone { Letter, Spoke, Stone, slot_at, spoke_count, turn_count, turn_size }
 import ./view
 
 // Distances are in rows, and a terminal's row is as tall as two columns are wide.
@@ -32,7 +32,7 @@ fn Canvas.new() -> Canvas {
   Canvas { rows: List.filled(2 * center_row + 1, List.filled(2 * center_column + 2, u8(' '))) }
 }
 
-fn nearest(position: F64) -> Int { position.round().to_int() else panic("the disk is small") }
+fn nearest(position: F64) -> Int { position.round().to_int() else panic("the stone is small") }
 
 fn Canvas.put(edit self, point: Point, glyphs: [u8]) {
   for offset, glyph in glyphs {
@@ -70,11 +70,11 @@ fn mark(slot: Letter?, is_on_spoke: Bool) -> u8 {
   if is_on_spoke { letter.glyph.upper_ascii() } else { letter.glyph }
 }
 
-fn Canvas.draw_letters(edit self, disk: Stone, top: Spoke) {
+fn Canvas.draw_letters(edit self, stone: Stone, top: Spoke) {
   for turn in 0..turn_count {
-    size = stone.turn_size(turn)
+    size = turn_size(turn)
     for index in 0..size {
-      slot = disk.slots[stone.slot_at(0, turn) + index]
+      slot = stone.slots[slot_at(0, turn) + index]
       point = locate(F64(turn) + F64(index) / F64(size), top)
       @put(point, [mark(slot, is_on_spoke: index % (size / spoke_count) == 0)])
     }
@@ -89,11 +89,11 @@ fn Canvas.draw_labels(edit self, top: Spoke) {
 }
 
 // Draws the stone, spun so that the spoke `top` points up.
-pub fn draw(disk: Stone, top: Spoke) -> List<Text> {
+pub fn draw(stone: Stone, top: Spoke) -> List<Text> {
   var canvas = Canvas.new()
   canvas.draw_ridge(top)
   canvas.draw_labels(top)
-  canvas.draw_letters(disk, top)
+  canvas.draw_letters(stone, top)
   canvas.put(Point { row: F64(center_row), column: F64(center_column) }, "@")
   canvas.lines()
 }

@@ -1,10 +1,10 @@
-fn stone_of(glyph_in: fn(Int) -> u8) -> Stone {
-  var disk = Stone.new()
-  for slot in reverse 0..stone.slot_count {
-    disk.feed(Letter { glyph: glyph_in(slot), author: "ann" })
-  }
+import ./stone { slot_count }
 
-  disk
+fn stone_of(glyph_in: fn(Int) -> u8) -> Stone {
+  var stone = Stone.new()
+  for slot in reverse 0..slot_count { stone.feed(Letter { glyph: glyph_in(slot), author: "ann" }) }
+
+  stone
 }
 
 test "however it's spun, no letter or label hides another" {
@@ -17,8 +17,8 @@ test "however it's spun, no letter or label hides another" {
 
 test "the top spoke reads straight up from the hub" {
   top = each(0..spoke_count)
-  disk = stone_of(slot => u8('a' + slot % 23))
-  column = draw(disk, top).filter_map(row => row.get(center_column)).reversed()
+  stone = stone_of(slot => u8('a' + slot % 23))
+  column = draw(stone, top).filter_map(row => row.get(center_column)).reversed()
   above_hub = column[(column.find('@') else panic("no hub"))..].filter(byte => byte.is_letter())
-  expect above_hub == List.filled_by(turn_count, turn => u8('A' + stone.slot_at(top, turn) % 23))
+  expect above_hub == List.filled_by(turn_count, turn => u8('A' + slot_at(top, turn) % 23))
 }

@@ -8,7 +8,7 @@ import bytes { Bytes }
 import ./dictionary { Dictionary }
 import ./harvest { Word, is_harvestable }
 import ./motion
-import ./stone { Letter, Rest, Stone }
+import ./stone { Letter, Rest, Stone, ends_in_gap, rests_at, slot_at, slot_count }
 import ./verse { Verse }
 
 pub const ticks_to_decide = 12
@@ -26,16 +26,16 @@ pub type Booking {
 
 pub Booking is Bytes
 
-pub fn book(disk: Stone, rest: Rest? = none, is_warning: Bool = false) -> Booking {
+pub fn book(stone: Stone, rest: Rest? = none, is_warning: Bool = false) -> Booking {
   // The place is where 12 ticks would bring the stone.
-  claim result.start() == disk.steps + 12 or stone.rests_at(disk.tape, result.start(), rest)
-  claim result.is_in_reach(disk.tape, rest)
+  claim result.start() == stone.steps + 12 or rests_at(stone.tape, result.start(), rest)
+  claim result.is_in_reach(stone.tape, rest)
 
   // However short the rest, a line there can't run into the one before it.
-  claim stone.ends_in_gap(disk.tape, result.start())
+  claim ends_in_gap(stone.tape, result.start())
 
-  blanks = min(disk.ticks_until_rest(rest) else ticks_to_decide, ticks_to_decide)
-  Booking { made_at: disk.steps, is_warning, blanks: u8(blanks) }
+  blanks = min(stone.ticks_until_rest(rest) else ticks_to_decide, ticks_to_decide)
+  Booking { made_at: stone.steps, is_warning, blanks: u8(blanks) }
 }
 
 // The number of steps that come before the line's first character.
@@ -46,31 +46,31 @@ pub fn Booking.start(self) -> Size {
 }
 
 // A booking holds until its place has gone by, or a letter goes in ahead of it.
-pub fn Booking.holds(self, disk: Stone) -> Bool {
+pub fn Booking.holds(self, stone: Stone) -> Bool {
   claim result
-    == (@made_at <= disk.steps <= @start()
-      and every index in @made_at..disk.steps { disk.tape[index] is none })
+    == (@made_at <= stone.steps <= @start()
+      and every index in @made_at..stone.steps { stone.tape[index] is none })
 
-  steps_since = disk.steps - @made_at
-  0 <= steps_since <= @blanks and disk.slots[..steps_since].all(slot => slot is none)
+  steps_since = stone.steps - @made_at
+  0 <= steps_since <= @blanks and stone.slots[..steps_since].all(slot => slot is none)
 }
 
 // Ticks would bring the stone from `before` all the way to this place, without resting.
 pub spec fn Booking.is_in_reach(self, before: [Letter?], rest: Rest?) -> Bool {
-  every step in @made_at..@start() { not stone.rests_at(before, step, rest) }
+  every step in @made_at..@start() { not rests_at(before, step, rest) }
 }
 
-pub proof fn rests_at_its_place(booking: Booking, disk: Stone, rest: Rest?) {
-  require booking.holds(disk)
-  claim if booking.is_in_reach(disk.tape[..booking.made_at], rest) and disk.is_resting(rest) {
-    booking.start() == disk.steps
+pub proof fn rests_at_its_place(booking: Booking, stone: Stone, rest: Rest?) {
+  require booking.holds(stone)
+  claim if booking.is_in_reach(stone.tape[..booking.made_at], rest) and stone.is_resting(rest) {
+    booking.start() == stone.steps
   }
 }
 
 // A word belongs to the line that gave it its first letter. That's its newest, so text that comes
 // after a line can't add to that line's words, or spoil one.
 pub fn is_made_by(word: Word, verse: Verse, start: Size) -> Bool {
-  spec first_letter_index = word.step - 1 - stone.slot_at(word.spoke, word.turn)  // on the tape
+  spec first_letter_index = word.step - 1 - slot_at(word.spoke, word.turn)  // on the tape
   claim result == (0 <= first_letter_index - start < verse.line.size)
 
   start < word.entry_step() <= start + verse.line.size
@@ -103,9 +103,8 @@ pub spec fn foretells(
 
 // Only ticks have followed step `end`, and they've brought the stone to rest.
 pub spec fn comes_to_rest(future: [Letter?], end: Size, rest: Rest?) -> Bool {
-  stone.rests_at(future, future.size, rest) and every step in end..future.size {
-    future[step] is none and not stone.rests_at(future, step, rest)
-  }
+  rests_at(future, future.size, rest)
+    and every step in end..future.size { future[step] is none and not rests_at(future, step, rest) }
 }
 
 pub data Preview {
@@ -117,44 +116,44 @@ pub data Preview {
 
 // Finds the verse a place, and plays it out there on a copy of the stone.
 pub fn forecast(
-  disk: Stone,
+  stone: Stone,
   list: Dictionary,
   rest: Rest?,
   verse: Verse,
   is_warning: Bool,
 ) -> Preview {
-  claim result.booking == book(disk, rest, is_warning)
-  claim foretells(result.words, disk.tape, list, verse, result.booking.start())
+  claim result.booking == book(stone, rest, is_warning)
+  claim foretells(result.words, stone.tape, list, verse, result.booking.start())
 
   // It has a deadline unless its place is where the stone rests.
-  claim result.has_deadline == not stone.rests_at(disk.tape, result.booking.start(), rest)
+  claim result.has_deadline == not rests_at(stone.tape, result.booking.start(), rest)
 
   // **The words that must wait** are those beyond the step where ticks alone would leave the stone.
   claim if rest is none { result.waiting_count == 0 }
   claim every future: List<Letter?> {
-    if goes_in_next(future, disk.tape, verse, result.booking.start())
+    if goes_in_next(future, stone.tape, verse, result.booking.start())
         and comes_to_rest(future, result.booking.start() + verse.line.size, rest) {
       result.waiting_count == result.words.count(word => word.step > future.size)
     }
   }
 
-  booking = book(disk, rest, is_warning)
+  booking = book(stone, rest, is_warning)
   start = booking.start()
-  var trial = copy disk
+  var trial = copy stone
   var found = motion.carve(edit trial, list, verse, start)
   resting_step: Size? = trial.ticks_until_rest(rest).map(ticks => trial.steps + ticks)
   prove every future: List<Letter?> {
-    if goes_in_next(future, disk.tape, verse, start)
+    if goes_in_next(future, stone.tape, verse, start)
         and comes_to_rest(future, start + verse.line.size, rest) {
       resting_step == future.size
     }
   }
 
-  later = motion.creep(edit trial, list, trial.steps + stone.slot_count)
+  later = motion.creep(edit trial, list, trial.steps + slot_count)
   found.append(later)
 
   prove every future: List<Letter?> {
-    if goes_in_next(future, disk.tape, verse, start) {
+    if goes_in_next(future, stone.tape, verse, start) {
       every word: Word {
         if is_made_by(word, verse, start) {
           is_harvestable(word, future, list) == is_harvestable(word, trial.tape, list)
@@ -162,14 +161,14 @@ pub fn forecast(
       }
     }
   } by {
-    if goes_in_next(future, disk.tape, verse, start) {
-      futures_agree(future, trial.tape, disk.tape, list, verse, start)
+    if goes_in_next(future, stone.tape, verse, start) {
+      futures_agree(future, trial.tape, stone.tape, list, verse, start)
     }
   }
 
   words = found.filter(word => is_made_by(word, verse, start))
   waiting_count = if resting_step is some(step) { words.count(word => word.step > step) } else { 0 }
-  has_deadline = disk.ticks_until_rest(rest) != start - disk.steps
+  has_deadline = stone.ticks_until_rest(rest) != start - stone.steps
   Preview { booking, words, has_deadline, waiting_count }
 }
 
@@ -189,7 +188,7 @@ pub proof fn preview_comes_true(
 
   spec made = harvested.filter(word => is_made_by(word, verse, start))
   claim made == shown.filter(word => word.step <= future.size)
-  claim if start + verse.line.size + stone.slot_count <= future.size { made == shown }
+  claim if start + verse.line.size + slot_count <= future.size { made == shown }
 
   harvest.order_is_unique(made, shown.filter(word => word.step <= future.size))
 }

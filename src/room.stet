@@ -118,16 +118,16 @@ pub spec fn Writers.spares_the_modest(self, before: Writers) -> Bool {
 }
 
 // A hoarder keeps just their latest few previews. Any other name is dropped, if it's away.
-pub fn Writers.give_way(edit self, author: Author, disk: Stone) {
+pub fn Writers.give_way(edit self, author: Author, stone: Stone) {
   claim @spares_the_modest(old self)
-  claim @dropped_at == old @dropped_at or @dropped_at == disk.steps
-  claim if (old @dropped_at else 0) <= disk.steps { @follows(old self, disk.tape, changed: none) }
+  claim @dropped_at == old @dropped_at or @dropped_at == stone.steps
+  claim if (old @dropped_at else 0) <= stone.steps { @follows(old self, stone.tape, changed: none) }
 
   writer = @by_name.get(author) else return
   if writer.bookings.size > few_bookings {
     @by_name.put(author, writer.with_latest(few_bookings))
   } else if writer.left_at is not none {
-    @drop_name(author, disk)
+    @drop_name(author, stone)
   }
 }
 
@@ -166,7 +166,7 @@ fn Writer.with_latest(self, count: Size) -> Writer {
 }
 
 // Forgets all of a name's bookings, and the name too.
-fn Writers.drop_name(edit self, author: Author, disk: Stone) {
+fn Writers.drop_name(edit self, author: Author, stone: Stone) {
   @by_name.remove(author)
-  @dropped_at = disk.steps
+  @dropped_at = stone.steps
 }

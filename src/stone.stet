@@ -204,7 +204,7 @@ pub fn restore(saved: SavedStone) -> Stone {
 
 // **A restored stone is the one that was saved.** It even knows whether someone else has added text
 // that has since left the rim.
-pub proof fn restoring_changes_nothing(disk: Stone, author: Author, step: Size) {
-  claim restore(disk.saved()).slots == disk.slots and restore(disk.saved()).steps == disk.steps
-  claim restore(disk.saved()).has_rival_since(author, step) == has_rival(disk.tape, author, step)
+pub proof fn restoring_changes_nothing(stone: Stone, author: Author, step: Size) {
+  claim restore(stone.saved()).slots == stone.slots and restore(stone.saved()).steps == stone.steps
+  claim restore(stone.saved()).has_rival_since(author, step) == has_rival(stone.tape, author, step)
 }

@@ -37,20 +37,20 @@ test "the stone knows whether someone else has added text, even once it has left
 }
 
 test "a restored stone knows who wrote last, even once their letters have left the rim" {
-  var disk = Stone.new()
-  for author in ["ann", "bo", "bo"] { disk.feed(Letter { glyph: 'a', author }) }
-  for _ in 0..each(0, 333, 334, 336, 1000) { disk.feed(none) }
+  var stone = Stone.new()
+  for author in ["ann", "bo", "bo"] { stone.feed(Letter { glyph: 'a', author }) }
+  for _ in 0..each(0, 333, 334, 336, 1000) { stone.feed(none) }
 
-  restored = restore(disk.saved())
-  expect restored.slots == disk.slots and restored.steps == disk.steps
+  restored = restore(stone.saved())
+  expect restored.slots == stone.slots and restored.steps == stone.steps
   expect restored.has_rival_since("bo", 0) and not restored.has_rival_since("bo", 1)
   expect restored.has_rival_since("ann", 2) and not restored.has_rival_since("ann", 3)
 }
 
 test "a saved stone that no tape could have led to is noticed" {
-  var disk = Stone.new()
-  for author in ["ann", "bo"] { disk.feed(Letter { glyph: 'a', author }) }
-  saved = disk.saved()
+  var stone = Stone.new()
+  for author in ["ann", "bo"] { stone.feed(Letter { glyph: 'a', author }) }
+  saved = stone.saved()
   expect not SavedStone { ..saved, steps: each(1, 3) }.is_possible()
   expect not SavedStone { ..saved, newest_author: "ann" }.is_possible()
   expect not SavedStone { ..saved, rival_step: 0 }.is_possible()

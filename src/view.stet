@@ -2,7 +2,7 @@
 import ./archive { Carving }
 import ./harvest { Word }
 import ./news { Update }
-import ./stone { Letter, Spoke, Stone }
+import ./stone { Letter, Spoke, Stone, line_gap, spoke_count, turn_count }
 
 // Players count spokes from 1.
 pub fn spoke_label(spoke: Spoke) -> Text { "{spoke + 1}" }
@@ -14,7 +14,7 @@ fn author_names(letters: [Letter]) -> Text {
 
 pub fn word(found: Word) -> Text {
   place = "step {found.step}, spoke {spoke_label(found.spoke)}"
-  "{found.text().pad_end(stone.turn_count)}  {place}, by {author_names(found.letters)}"
+  "{found.text().pad_end(turn_count)}  {place}, by {author_names(found.letters)}"
 }
 
 // A line, with the words that it has made under it.
@@ -40,10 +40,10 @@ pub fn update(latest: Update) -> List<Text> {
 
 expect update(Update { missed: 3, events: [] }) == ["you fell behind, and missed 3 of these"]
 
-fn read_spoke(disk: Stone, spoke: Spoke) -> Text {
+fn read_spoke(stone: Stone, spoke: Spoke) -> Text {
   var glyphs = "", letters = List<Letter>()
-  for turn in 0..stone.turn_count {
-    crossing = disk.at(spoke, turn)
+  for turn in 0..turn_count {
+    crossing = stone.at(spoke, turn)
     glyphs.push_char(Char(crossing?.glyph else '.'))
     if crossing is some(letter) { letters.push(letter) }
   }
@@ -51,20 +51,20 @@ fn read_spoke(disk: Stone, spoke: Spoke) -> Text {
   "{spoke_label(spoke).pad_start(2)}  {glyphs}  {author_names(letters)}".trim_end()
 }
 
-pub fn spokes(disk: Stone) -> List<Text> {
-  List.filled_by(stone.spoke_count, spoke => read_spoke(disk, spoke))
+pub fn spokes(stone: Stone) -> List<Text> {
+  List.filled_by(spoke_count, spoke => read_spoke(stone, spoke))
 }
 
 // Reads the groove from the rim inward, which is the order that it was written in.
-pub fn verses(disk: Stone) -> List<Text> {
-  var lines = List<Text>(), blanks = stone.line_gap
-  for slot in reverse disk.slots {
+pub fn verses(stone: Stone) -> List<Text> {
+  var lines = List<Text>(), blanks = line_gap
+  for slot in reverse stone.slots {
     letter = slot else {
       blanks += 1
       continue
     }
 
-    if blanks >= stone.line_gap { lines.push("{letter.author}:") }
+    if blanks >= line_gap { lines.push("{letter.author}:") }
     edit line = lines[lines.size - 1]
     if blanks > 0 { line.add(" ") }
     line.push_char(Char(letter.glyph))

@@ -106,21 +106,21 @@ pub fn new(take list: Dictionary, rest: Rest? = none) -> Wall {
 // Goes on from the parts of a wall that was saved. The news begins afresh.
 pub fn resume(
   take list: Dictionary,
-  take disk: Stone,
+  take stone: Stone,
   take gathered: Poem,
   take carved: Archive,
   take known: Writers,
   rest: Rest? = none,
 ) -> Wall {
-  require (known.dropped_at else 0) <= disk.steps
+  require (known.dropped_at else 0) <= stone.steps
 
   Wall {
     list: Frozen.of(list),
     rest,
-    resumed_at: proof_only(disk.steps),
+    resumed_at: proof_only(stone.steps),
     resumed_words: proof_only(gathered.word_count),
     resumed_writers: proof_only(known),
-    stone: disk,
+    stone: stone,
     poem: gathered,
     archive: carved,
     writers: known,

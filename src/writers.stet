@@ -42,10 +42,10 @@ pub fn Writers.booking(self, verse: Verse) -> Booking? {
 
 // Whether someone else has added text since this line was held back. A line gets one warning, so
 // that a busy wall can't keep it out.
-pub fn Writers.is_overtaken(self, verse: Verse, disk: Stone) -> Bool {
+pub fn Writers.is_overtaken(self, verse: Verse, stone: Stone) -> Bool {
   @booking(verse) is some(booked)
     and booked.is_warning
-    and disk.has_rival_since(verse.author, booked.made_at)
+    and stone.has_rival_since(verse.author, booked.made_at)
 }
 
 // A name that isn't known may be one that was dropped.
@@ -55,10 +55,10 @@ fn Writers.forgotten_at(self, author: Author) -> Size? {
 
 // Whether this author may still be owed a preview that's no longer kept. If so, a line that has no
 // booking can't be told from that one.
-pub fn Writers.may_have_forgotten(self, author: Author, disk: Stone) -> Bool {
-  claim result == (@forgotten_at(author) is some(step) and not has_rival(disk.tape, author, step))
+pub fn Writers.may_have_forgotten(self, author: Author, stone: Stone) -> Bool {
+  claim result == (@forgotten_at(author) is some(step) and not has_rival(stone.tape, author, step))
 
-  @forgotten_at(author) is some(step) and not disk.has_rival_since(author, step)
+  @forgotten_at(author) is some(step) and not stone.has_rival_since(author, step)
 }
 
 // A preview can't be lost unnoticed. Its booking is kept, or it's known that it may have been
@@ -112,7 +112,7 @@ pub fn Writers.join(edit self, author: Author) {
   @by_name.put(author, Writer { ..writer, left_at: none })
 }
 
-pub fn Writers.leave(edit self, author: Author, disk: Stone) {
+pub fn Writers.leave(edit self, author: Author, stone: Stone) {
   claim not @is_here(author)
   claim every verse: Verse {
     if verse.author != author or (old @by_name).size() <= @max_names {
@@ -125,16 +125,16 @@ pub fn Writers.leave(edit self, author: Author, disk: Stone) {
     if (old self).booking(verse) is some(booked) and booked.is_warning { @booking(verse) == booked }
   }
 
-  claim if (old @dropped_at else 0) <= disk.steps { @follows(old self, disk.tape, changed: none) }
+  claim if (old @dropped_at else 0) <= stone.steps { @follows(old self, stone.tape, changed: none) }
 
   writer = @by_name.get(author) else return  // A cleanup may run twice.
   if writer.bookings.is_empty() and writer.forgotten_at == @dropped_at {
     @by_name.remove(author)  // Joining again would make the same row.
   } else if @has_no_room_to_keep(writer) {
-    @drop_name(author, disk)
+    @drop_name(author, stone)
   } else {
     @last_departure += 1
-    @by_name.put(author, Writer { ..writer, left_at: disk.steps, departure: @last_departure })
+    @by_name.put(author, Writer { ..writer, left_at: stone.steps, departure: @last_departure })
   }
 }
 
@@ -175,12 +175,12 @@ pub fn Writers.unbook(edit self, verse: Verse) {
 }
 
 // Nothing is owed to those who left before someone else added text.
-pub fn Writers.release_absent(edit self, disk: Stone) {
-  claim @follows(old self, disk.tape, changed: none)
+pub fn Writers.release_absent(edit self, stone: Stone) {
+  claim @follows(old self, stone.tape, changed: none)
   claim @keeps_those_here(old self, changed: none)
 
   for author in @by_name.keys() {
-    if @by_name.at(author).left_at is some(step) and disk.has_rival_since(author, step) {
+    if @by_name.at(author).left_at is some(step) and stone.has_rival_since(author, step) {
       @by_name.remove(author)
     }
   }
@@ -204,9 +204,9 @@ pub fn Writers.restore_dropped_at(edit self, step: Size) {
 
 // A restart loses every connection. Those without previews go first, since that makes room for the
 // others. The order is fixed, so that loading the wall again drops the same names.
-pub fn Writers.leave_all(edit self, disk: Stone) {
+pub fn Writers.leave_all(edit self, stone: Stone) {
   here = @by_name.keys_where((_, writer) => writer.left_at is none)
   for author in here.sorted_by(name => (not @by_name.at(name).bookings.is_empty(), name)) {
-    @leave(author, disk)
+    @leave(author, stone)
   }
 }
