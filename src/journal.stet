@@ -18,7 +18,7 @@ const min_growth = 256 << 10
 
 pub unique type Journal {
   log: wal.BlockingLog,
-  list: Fingerprint,
+  fingerprint: Fingerprint,  // of the word list
   saved: Mark,
   pub readonly unsaved_names: Set<Author> = Set(),
 }
@@ -67,28 +67,28 @@ fn load(folder: Path, edit loader: Loader) -> wal.BlockingLog {
 }
 
 // Returns the wall as it was last saved, or a new one, with nobody there.
-pub fn open(folder: Path, take words: Dictionary, rest: Rest?) -> (Journal, Wall) {
-  list = words.fingerprint()
-  var loader = Loader.new(list)
+pub fn open(folder: Path, take list: Dictionary, rest: Rest?) -> (Journal, Wall) {
+  fingerprint = list.fingerprint()
+  var loader = Loader.new(fingerprint)
   var log = load(folder, edit loader)
   log.set_checkpoint_size(min_growth)
 
   // Saving this also shows that the folder can be written.
-  heading = Heading { list, forgotten_stanzas: 0, forgotten_lines: 0 }
+  heading = Heading { fingerprint, forgotten_stanzas: 0, forgotten_lines: 0 }
   first: Row = if loader.has_begun { :restart } else { :heading(heading) }
   log.append(bytes.encode(first)) catch e { fail Unavailable.disk(e) }
   loader.add(first) catch _ { panic("a wall can begin, and then restart") }
 
-  state = loader.finish(words, rest)
-  var journal = Journal { log, list, saved: rows.mark(state) }
+  state = loader.finish(list, rest)
+  var journal = Journal { log, fingerprint, saved: rows.mark(state) }
   journal.shorten_if_due(state)
   (journal, state)
 }
 
 // If this fails, that's logged, and the records so far stay in use.
 fn Journal.shorten_if_due(edit self, state: Wall) {
-  list = @list
-  @log.checkpoint_if_due(put => rows.each_row(state, list, row => put(bytes.encode(row))))
+  fingerprint = @fingerprint
+  @log.checkpoint_if_due(put => rows.each_row(state, fingerprint, row => put(bytes.encode(row))))
 }
 
 pub fn Journal.note_name(edit self, author: Author) { @unsaved_names.add(author) }

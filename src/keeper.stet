@@ -27,15 +27,15 @@ pub fn new(take loaded: Wall, take saved_in: Journal?) -> Keeper {
 fn Keeper.handle(edit self, request: Request) -> Response<Wall> { @state.handle(request) }
 
 // Returns false if the draft is out of date, and has to be made again.
-fn Keeper.commit(edit self, take draft: Draft<Wall>, names: [Author], is_shown: Bool) -> Bool {
+fn Keeper.commit(edit self, take draft: Draft<Wall>, names: [Author], must_save: Bool) -> Bool {
   // **Nothing unsaved is shown.** Other tasks only run again once the change has been saved.
-  claim if result and is_shown and old @journal is not none { Journal.save returned _ }
+  claim if result and must_save and old @journal is not none { Journal.save returned _ }
 
   if shared_state.commit_with(edit @state, draft, () => true) is none { return false }
 
   edit log = @journal else return true
   for name in names { log.note_name(name) }
-  if is_shown or log.unsaved_names.size >= max_unsaved_names {
+  if must_save or log.unsaved_names.size >= max_unsaved_names {
     log.save(shared_state.current(@state)) catch e {
       Log.line("stopping, since the wall can't be saved: {e.detail()}")
       tasks.quit(1)
@@ -49,34 +49,32 @@ pub fn read<R: Owned, E>(f: pure fn(Wall) -> R fails E) -> R fails E {
   shared_state.read_with(request => Shared.handle(request), f)
 }
 
-// `author` is whose previews it may change. Pass false for `is_shown` only if they come or go,
+// `author` is whose previews it may change. Pass false for `must_save` only if they come or go,
 // which a crash can't take back, since everyone leaves then anyway.
 pub fn change<R: Owned, E>(
   author: Author?,
-  is_shown: Bool = true,
+  must_save: Bool = true,
   occasion: Occasion = :other_change,
   f: pure fn(edit Wall, edit Tx) -> R fails E,
 ) -> R fails E {
   claim if succeeds {
-    last apply(changed, must_save) returned _
-      and must_save == is_shown
-      and (author is none or changed.first() == author)
+    last apply(changed, must_save) returned _ and (author is none or changed.first() == author)
   }
 
   make_room(occasion)
-  apply(if author is some(name) { [name] } else { [] }, is_shown, f)
+  apply(if author is some(name) { [name] } else { [] }, must_save, f)
 }
 
 fn apply<R: Owned, E>(
   names: [Author],
-  is_shown: Bool,
+  must_save: Bool,
   f: pure fn(edit Wall, edit Tx) -> R fails E,
 ) -> R fails E {
-  claim before Shared.commit(_, changed, must_save) { changed == names and must_save == is_shown }
+  claim before Shared.commit(_, changed, passed_on) { changed == names and passed_on == must_save }
 
   outcome = shared_state.change_with(
     request => Shared.handle(request),
-    (draft, answer) => if Shared.commit(draft, names, is_shown) { some(answer) } else { none },
+    (draft, answer) => if Shared.commit(draft, names, must_save) { some(answer) } else { none },
     f,
   )
 
@@ -110,6 +108,6 @@ SharedWall is Crowded {
   }
 
   fn give_way(edit self, names: [Author]) {
-    apply(names, is_shown: false, (wall, _) => wall.give_way(names))
+    apply(names, must_save: false, (wall, _) => wall.give_way(names))
   }
 }

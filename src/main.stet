@@ -39,7 +39,7 @@ Options is cli.Cli { folder as "--data" }
 
 // A change panics if memory is short. Then the stone stands still, and the poem can still be read.
 fn keep_ticking(interval: Duration) {
-  claim before keeper.change(_, is_shown) { is_shown }
+  claim before keeper.change(_, must_save) { must_save }
 
   // A shutdown can take seconds, in which ticks would use up the time that previews were given.
   while tasks.sleep(interval) is :woke and not listener.is_stopping() {

@@ -15,7 +15,10 @@ import ./writers { Writer, Writers }
 
 // The first row. The stanzas and lines that follow it are numbered on from those that were
 // forgotten.
-pub data Heading { list: Fingerprint, forgotten_stanzas: Size, forgotten_lines: Size }
+pub data Heading { fingerprint: Fingerprint, forgotten_stanzas: Size, forgotten_lines: Size }
+
+// Saved walls have the word list's fingerprint under this name.
+Heading is Bytes { fingerprint as "list" }
 
 pub type Row =
   | heading(Heading)
@@ -53,9 +56,14 @@ pub fn each_change(state: Wall, before: Mark, names: [Author], put: fn(Row)) {
   if state.writers.dropped_at is some(step) { put(:dropped_at(step)) }
 }
 
-pub fn each_row(state: Wall, list: Fingerprint, put: fn(Row)) {
+pub fn each_row(state: Wall, fingerprint: Fingerprint, put: fn(Row)) {
   forgotten_lines = state.archive.forgotten
-  put(:heading(Heading { list, forgotten_stanzas: state.poem.forgotten_stanzas, forgotten_lines }))
+  put(:heading(Heading {
+    fingerprint,
+    forgotten_stanzas: state.poem.forgotten_stanzas,
+    forgotten_lines,
+  }))
+
   oldest = Mark { steps: 0, word_count: state.poem.first_kept(), line_count: forgotten_lines }
   each_change(state, oldest, state.writers.names(), put)
 }
@@ -64,7 +72,7 @@ pub type Unusable = other_list | damaged
 
 // The parts of a wall whose rows are being read.
 pub type Loader {
-  list: Fingerprint,
+  fingerprint: Fingerprint,
   pub readonly has_begun: Bool = false,
   stone: Stone = Stone.new(),
   poem: Poem = Poem.new(),
@@ -72,14 +80,14 @@ pub type Loader {
   writers: Writers = Writers.new(),
 }
 
-pub fn Loader.new(list: Fingerprint) -> Loader { Loader { list } }
+pub fn Loader.new(fingerprint: Fingerprint) -> Loader { Loader { fingerprint } }
 
 pub fn Loader.add(edit self, take row: Row) {
   if @has_begun == (row is :heading(_)) { fail Unusable.damaged }
 
   match take row {
     :heading(heading) => {
-      if heading.list != @list { fail Unusable.other_list }
+      if heading.fingerprint != @fingerprint { fail Unusable.other_list }
       @poem = Poem.new(resumed_after: heading.forgotten_stanzas)
       @archive = Archive.new(resumed_after: heading.forgotten_lines)
       @has_begun = true

@@ -42,7 +42,7 @@ test "a name that was dropped is still warned after a restart" {
 }
 
 test "rows have to begin with one heading, which is for the same list" {
-  heading = Heading { list: list().fingerprint(), forgotten_stanzas: 0, forgotten_lines: 0 }
+  heading = Heading { fingerprint: list().fingerprint(), forgotten_stanzas: 0, forgotten_lines: 0 }
   var other = Loader.new(dictionary.parse("fox").fingerprint())
   expect other.add(:heading(heading)) fails :other_list
 

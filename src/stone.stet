@@ -178,6 +178,12 @@ pub fn Stone.saved(self) -> SavedStone {
   }
 }
 
+// Once the rival's letter has left the rim, their name isn't saved. Any name but the newest
+// author's can stand in for it, and one of these two always differs.
+spec fn someone_other_than(author: Author) -> Author {
+  if author == "a" { "b" } else { "a" }
+}
+
 // What went in at a step, on one of the tapes that lead to this stone. Past the rim, all that
 // matters is when the newest letter and the newest by anyone else went in.
 spec fn SavedStone.fed_at(self, step: Int) -> Letter? {
@@ -185,7 +191,7 @@ spec fn SavedStone.fed_at(self, step: Int) -> Letter? {
   author = try @newest_author
   if step == @newest_step { return Letter { glyph: '?', author } }
   if step != @rival_step { return none }
-  Letter { glyph: '?', author: if author == "a" { "b" } else { "a" } }
+  Letter { glyph: '?', author: someone_other_than(author) }
 }
 
 pub fn restore(saved: SavedStone) -> Stone {

@@ -34,20 +34,20 @@ pub const options: listener.Options = listener.Options {
   limits: tasks.Limits { cpu: :per_slice(10s), memory: 64 << 20 },
 }
 
-// However the connection ends, its Writer is dropped, and that frees the name.
-unique type Writer { name: Author } cleanup leave(name)
+// However the connection ends, its HeldName is dropped, and that frees the name.
+unique type HeldName { name: Author } cleanup leave(name)
 
 // At a shutdown, everyone stays on the wall, as after a kill. The next start has them leave in the
 // order that costs the fewest previews.
 fn leave(name: Author) {
   if listener.is_stopping() { return }
-  keeper.change(name, is_shown: false, (wall, _) => wall.leave(name))
+  keeper.change(name, must_save: false, (wall, _) => wall.leave(name))
 }
 
 // What belongs to one connection, and nobody else sees.
 type Session {
   source: u64,  // stands for the client's address
-  writer: Writer? = none,
+  held: HeldName? = none,
   last_previewed: Line? = none,  // what a bare `write` means, until any other line is offered
   top: Spoke = 0,                // the spoke that points up in this player's view
   news_seen: Size? = none,       // none unless they're watching
@@ -112,7 +112,7 @@ fn Session.run(edit self, request: Command) -> Text {
 
   // A connection's name is the one that it asked for, and no other command changes it.
   claim before Session.join(_, name) { request == :join(name) }
-  claim if request is not :join(_) { @writer?.name == (old @writer)?.name }
+  claim if request is not :join(_) { @held?.name == (old @held)?.name }
 
   // The line that's previewed or written is the one that was sent.
   claim before Session.preview(_, line) { request == :preview(line) }
@@ -123,7 +123,7 @@ fn Session.run(edit self, request: Command) -> Text {
   // `mine` asks for the lines of this connection's name, and `lines` for everyone's.
   claim before read_lines(author, from) {
     request == if author is none { :lines(from) } else { :mine(from) }
-      and (author is none or author == (old @writer)?.name)
+      and (author is none or author == (old @held)?.name)
   }
 
   match request {
@@ -158,16 +158,16 @@ fn Session.run(edit self, request: Command) -> Text {
 }
 
 fn Session.join(edit self, name: Author) -> Text {
-  claim @writer?.name == if succeeds { name } else { (old @writer)?.name }
+  claim @held?.name == if succeeds { name } else { (old @held)?.name }
   claim before Wall.join(_, author) { author == name }
 
-  if @writer is not none { fail Refusal.already_joined }
-  keeper.change(name, is_shown: false, (wall, _) => wall.join(name))
-  @writer = Writer { name }
+  if @held is not none { fail Refusal.already_joined }
+  keeper.change(name, must_save: false, (wall, _) => wall.join(name))
+  @held = HeldName { name }
   ok("welcome, {name}")
 }
 
-fn Session.name(self) -> Author { @writer?.name else fail Refusal.not_joined }
+fn Session.name(self) -> Author { @held?.name else fail Refusal.not_joined }
 
 // Every line that's written or previewed comes through here, once.
 fn Session.sign(edit self, line: Line, pace: rate.Rate) -> Verse {
@@ -191,13 +191,13 @@ fn summary(shown: Preview) -> Text {
 }
 
 fn Session.preview(edit self, line: Line) -> Text {
-  claim before Wall.preview(_, verse) { verse.line == line and verse.author == (old @writer)?.name }
+  claim before Wall.preview(_, verse) { verse.line == line and verse.author == (old @held)?.name }
 
   // A preview that was asked for starts over.
   claim before Wall.preview(_, _, is_warning) { not is_warning }
 
   // It's saved before it's shown.
-  claim before keeper.change(author, is_shown) { is_shown and author == (old @writer)?.name }
+  claim before keeper.change(author, must_save) { must_save and author == (old @held)?.name }
 
   verse = @sign(line, preview_pace)
   if not writers.has_room_for_a_preview() { fail Refusal.no_room }
@@ -207,15 +207,13 @@ fn Session.preview(edit self, line: Line) -> Text {
 }
 
 fn Session.write(edit self, line: Line) -> Text {
-  claim before Wall.write(_, _, verse) {
-    verse.line == line and verse.author == (old @writer)?.name
-  }
+  claim before Wall.write(_, _, verse) { verse.line == line and verse.author == (old @held)?.name }
 
   // Everyone who may give way for this line has done so.
   claim before Wall.write(_) { last writers.Writers.next_to_give_way returned [] }
 
   claim keeper.change.calls.size <= 1
-  claim before keeper.change(author, is_shown) { is_shown and author == (old @writer)?.name }
+  claim before keeper.change(author, must_save) { must_save and author == (old @held)?.name }
 
   verse = @sign(line, write_pace)
   (outcome, step) = keeper.change(verse.author, occasion: :write, (wall, tx) => {

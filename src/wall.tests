@@ -166,7 +166,7 @@ type Game {
 fn fingerprint() -> dictionary.Fingerprint { dictionary.parse(listed.join("\n")).fingerprint() }
 
 fn new_heading() -> Row {
-  :heading(rows.Heading { list: fingerprint(), forgotten_stanzas: 0, forgotten_lines: 0 })
+  :heading(rows.Heading { fingerprint: fingerprint(), forgotten_stanzas: 0, forgotten_lines: 0 })
 }
 
 fn Game.save(edit self, before: rows.Mark, names: [Author]) {

@@ -11,6 +11,7 @@ import ./refusal { Refusal }
 import ./stone { Letter, Stone, has_rival }
 import ./verse { Author, Line, Verse }
 
+// What the wall keeps for one name.
 pub type Writer {
   bookings: Map<Line, Booking> = Map(),  // for the lines that were previewed, oldest first
   forgotten_at: Size? = none,  // when the latest preview that didn't fit there was made
