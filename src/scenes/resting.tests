@@ -44,6 +44,26 @@ test "writers who come apart make words together" with scenarios {
   })
 }
 
+test "the first game in README.md goes as shown, however long its players take" with scenarios {
+  with_server(sample_words, flags(tick: "5s", rest: 6), () => {
+    pause = each(0s, 7s, 2m)
+    awe = "awe      step 63, spoke 9, by bo, ann\n"
+    game = [
+      ("ann", "write {moon}", "ok: step 39, carved \"{moon}\"\n"),
+      ("bo", "preview {rain}", "  {awe}ok: it would make 1 word if you `write` it next\n"),
+      ("bo", "write", "  {awe}ok: step 85, carved \"{rain}\"\n"),
+      ("bo", "mine", "  (2) bo: {rain}\n    {awe}ok: 1 of 1 shown\n"),
+      ("bo", "poem", "  (1)\n    awe\nok: the poem has 1 word in 1 stanza\n"),
+    ]
+
+    join_ann_and_bo()
+    for (name, line, reply) in game {
+      wait(pause)
+      expect ask(name, line) == reply
+    }
+  })
+}
+
 test "until the stone rests, a line gets its two blanks" with scenarios {
   with_server(sample_words, flags(rest: 6), () => {
     join_ann_and_bo()
