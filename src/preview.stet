@@ -162,6 +162,7 @@ pub fn forecast(
     }
   } by {
     if goes_in_next(future, stone.tape, verse, start) {
+      // Whatever follows the line, it makes the words that it made when only blanks did.
       futures_agree(future, trial.tape, stone.tape, list, verse, start)
     }
   }
